@@ -1,0 +1,63 @@
+// The closure: a table with the value of all the walks between each pair of nodes.
+
+part of path_algebra
+
+pub type Table<Node: Key + Copy + Owned, Value: Copy + Owned> {
+  numbering: Numbering<Node>,
+  rows: List<List<Value>>,
+}
+
+// Returns the graph's nodes, in the graph's order.
+pub fn Table.nodes(self) -> [Node] { @numbering.nodes }
+
+// Returns the value of all the walks from one node to another. It's none only if the graph didn't
+// have one of the nodes. If there's no walk, it's the arithmetic's `no_path`.
+pub fn Table.get(self, from: Node, to: Node) -> read Value? {
+  row = try @numbering.numbers.get(from)
+  column = try @numbering.numbers.get(to)
+  @rows[row][column]
+}
+
+// Fills a table for every pair of nodes. With n nodes, it keeps n² values and takes n³ steps.
+pub fn closure<Node: Key + Copy + Owned, A: Arithmetic>(
+  graph: Graph<Node, A.Value>,
+  arithmetic: A,
+) -> Table<Node, A.Value> {
+  var rows = direct_rows(graph, arithmetic)
+  for node in 0..rows.size { eliminate(edit rows, node, arithmetic) }
+
+  // Elimination only finds walks that have an edge.
+  for node, edit row in rows {
+    row[node] = arithmetic.choose(arithmetic.empty_path(), row[node])
+  }
+
+  Table { numbering: graph.numbering, rows }
+}
+
+// Returns the value of the edges that go straight from each node to each other.
+fn direct_rows<Node: Key + Copy + Owned, A: Arithmetic>(
+  graph: Graph<Node, A.Value>,
+  arithmetic: A,
+) -> List<List<A.Value>> {
+  size = graph.nodes().size
+  var rows = List.filled(size, List.filled(size, arithmetic.no_path()))
+  for edge in graph.edges {
+    from = graph.numbering.numbers[edge.from]
+    to = graph.numbering.numbers[edge.to]
+    rows[from][to] = arithmetic.choose(rows[from][to], edge.label)
+  }
+
+  rows
+}
+
+// Adds to each pair the walks that arrive at `node`, loop there any number of times, and go on.
+fn eliminate<A: Arithmetic>(edit rows: [List<A.Value>], node: Size, arithmetic: A) {
+  laps = arithmetic.repeat(rows[node][node])
+  onward = rows[node].map(value => arithmetic.extend(laps, value))
+  for edit row in rows {
+    arrival = copy row[node]
+    for to, edit value in row {
+      value = arithmetic.choose(value, arithmetic.extend(arrival, onward[to]))
+    }
+  }
+}

@@ -1,0 +1,46 @@
+// The graph that a caller builds. It knows nothing of arithmetics, so one graph can serve several.
+
+part of path_algebra
+
+pub data Edge<Node, Label> { from: Node, to: Node, label: Label }
+
+// A directed graph. It may have several edges between two nodes, and edges from a node to itself.
+pub type Graph<Node: Key + Copy + Owned, Label: Copy + Owned> {
+  numbering: Numbering<Node>,
+  pub readonly edges: List<Edge<Node, Label>>,
+}
+
+pub fn Graph.new() -> Graph<Node, Label> { Graph { numbering: Numbering.new(), edges: [] } }
+
+// Returns the nodes in the order that they were first mentioned.
+pub fn Graph.nodes(self) -> [Node] { @numbering.nodes }
+
+// Adds a node, unless the graph has it. Only a node with no edges needs this.
+pub fn Graph.add_node(edit self, take node: Node) { @numbering.add(node) }
+
+// Adds a one-way edge, and any end of it that's new. An earlier edge between them stays.
+pub fn Graph.add_edge(edit self, take from: Node, take to: Node, take label: Label) {
+  @numbering.add(from)
+  @numbering.add(to)
+  @edges.push(Edge { from, to, label })
+}
+
+// Returns the same graph with other labels, such as each road's toll as a Cost.
+pub fn Graph.map<Node: Key + Copy + Owned, Label: Copy + Owned, Other: Copy + Owned, E>(
+  self,
+  relabel: fn(Label) -> Other fails E,
+) -> Graph<Node, Other> fails E {
+  edges = @edges.map(edge => Edge { from: edge.from, to: edge.to, label: relabel(edge.label) })
+  Graph { numbering: @numbering, edges }
+}
+
+// Numbers nodes from 0, so that elimination can index lists and needn't hash the caller's keys.
+type Numbering<Node: Key + Copy + Owned> { nodes: List<Node>, numbers: Map<Node, Size> }
+
+fn Numbering.new() -> Numbering<Node> { Numbering { nodes: [], numbers: Map() } }
+
+fn Numbering.add(edit self, node: Node) {
+  if @numbers.has(node) { return }
+  @numbers[node] = @nodes.size
+  @nodes.push(node)
+}
