@@ -5,7 +5,7 @@
 pub module
 
 part graph, closure
-part arithmetics/cheapest, arithmetics/reachable
+part arithmetics/cheapest, arithmetics/widest, arithmetics/likeliest, arithmetics/reachable
 
 // Says how the values of paths join and combine. A value stands for a whole set of walks between
 // two nodes, such as the least of their costs or how many there are.

@@ -1,0 +1,48 @@
+part of path_algebra
+
+// The probability of the likeliest single path, if its edges succeed independently. This rounds, so
+// the last digits of a result may depend on the order of elimination.
+pub data Likeliest {}
+
+// A probability, kept as its logarithm. A plain product would round to 0 on a long path, which
+// would then look like no path at all.
+pub type Chance { pub readonly ln: F64 }
+Chance is Ordered
+
+pub data NotAProbability { number: F64 }
+
+pub NotAProbability is Shown {
+  fn text(self) -> Text { "a probability has to be from 0 to 1, but one is {@number}" }
+}
+
+pub fn Chance.of(probability: F64) -> Chance fails NotAProbability {
+  if not (0.0 <= probability <= 1.0) { fail NotAProbability { number: probability } }
+  Chance { ln: probability.ln() }
+}
+
+// This is 0 for a chance that's too small for an F64. `ln` and `is_possible` still tell.
+pub fn Chance.probability(self) -> F64 { @ln.exp() }
+
+pub fn Chance.is_possible(self) -> Bool { @ln.is_finite() }
+
+pub Chance is Shown {
+  fn text(self) -> Text {
+    is_too_small = @is_possible() and @probability() == 0.0
+    if is_too_small { "e^{@ln}" } else { "{@probability()}" }
+  }
+}
+
+pub Likeliest is Arithmetic {
+  Value = Chance
+
+  fn no_path(self) -> Chance { Chance { ln: -F64.infinity() } }
+  fn empty_path(self) -> Chance { Chance { ln: 0.0 } }
+  fn extend(self, first: Chance, second: Chance) -> Chance { Chance { ln: first.ln + second.ln } }
+
+  fn choose(self, one: Chance, other: Chance) -> Chance {
+    Chance { ln: if other.ln > one.ln { other.ln } else { one.ln } }
+  }
+
+  // No probability is above 1, so a loop never helps.
+  fn repeat(self, _lap: Chance) -> Chance { Chance { ln: 0.0 } }
+}
