@@ -4,8 +4,11 @@
 
 pub module
 
+import big { Nat }
+
 part graph, closure
-part arithmetics/cheapest, arithmetics/widest, arithmetics/likeliest, arithmetics/reachable
+part arithmetics/cheapest, arithmetics/widest, arithmetics/likeliest
+part arithmetics/counted, arithmetics/reachable
 
 // Says how the values of paths join and combine. A value stands for a whole set of walks between
 // two nodes, such as the least of their costs or how many there are.
