@@ -23,8 +23,51 @@ pub fn closure<Node: Key + Copy + Owned, A: Arithmetic>(
   graph: Graph<Node, A.Value>,
   arithmetic: A,
 ) -> Table<Node, A.Value> {
+  fill_table(graph, arithmetic, List.filled_by(graph.nodes().size, node => node))
+}
+
+// The same, but it eliminates the nodes in the given order, which has to name each of them once.
+// The order changes the result only if the arithmetic rounds or breaks a law.
+pub fn closure_in_order<Node: Key + Copy + Owned, A: Arithmetic>(
+  graph: Graph<Node, A.Value>,
+  arithmetic: A,
+  order: [Node],
+) -> Table<Node, A.Value> fails BadOrder<Node> {
+  fill_table(graph, arithmetic, graph.numbering.number_order(order))
+}
+
+pub type BadOrder<Node: Owned> = unknown(Node) | repeated(Node) | left_out(Node)
+
+pub BadOrder<Node: Owned + Shown> is Shown {
+  fn text(self) -> Text {
+    match self {
+      :unknown(node) => "the order has {node}, which isn't in the graph"
+      :repeated(node) => "the order has {node} more than once"
+      :left_out(node) => "the order leaves out {node}"
+    }
+  }
+}
+
+fn Numbering.number_order(self, order: [Node]) -> List<Size> fails BadOrder<Node> {
+  var numbers = List<Size>(), is_listed = List.filled(@nodes.size, false)
+  for node in order {
+    number = @numbers.get(node) else fail :unknown(node)
+    if is_listed[number] { fail :repeated(node) }
+    is_listed[number] = true
+    numbers.push(number)
+  }
+
+  if is_listed.find(false) is some(number) { fail :left_out(@nodes[number]) }
+  numbers
+}
+
+fn fill_table<Node: Key + Copy + Owned, A: Arithmetic>(
+  graph: Graph<Node, A.Value>,
+  arithmetic: A,
+  order: [Size],
+) -> Table<Node, A.Value> {
   var rows = direct_rows(graph, arithmetic)
-  for node in 0..rows.size { eliminate(edit rows, node, arithmetic) }
+  for node in order { eliminate(edit rows, node, arithmetic) }
 
   // Elimination only finds walks that have an edge.
   for node, edit row in rows {
