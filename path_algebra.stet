@@ -6,12 +6,14 @@ pub module
 
 import big { Nat }
 
-part graph, closure
+part graph, closure, laws
 part arithmetics/cheapest, arithmetics/widest, arithmetics/likeliest
 part arithmetics/counted, arithmetics/reachable
 
 // Says how the values of paths join and combine. A value stands for a whole set of walks between
 // two nodes, such as the least of their costs or how many there are.
+//
+// The operations have to obey each `Law`. Try a new arithmetic with `check_laws`.
 pub trait Arithmetic {
   type Value: Owned + Copy + Equal
 

@@ -1,0 +1,113 @@
+// The laws that elimination relies on, and a checker that tries them on samples.
+
+part of path_algebra
+
+// These are the laws of a Conway semiring. In an equation, + is `choose`, · is `extend`, * is
+// `repeat`, 0 is `no_path` and 1 is `empty_path`. Note that a·b needn't equal b·a.
+pub table Law                | variables: Size | equation: Str {
+  choose_no_path             | 1               | "0 + a = a"
+  choose_commutes            | 2               | "a + b = b + a"
+  choose_associates          | 3               | "(a + b) + c = a + (b + c)"
+  empty_path_first           | 1               | "1·a = a"
+  empty_path_last            | 1               | "a·1 = a"
+  no_path_first              | 1               | "0·a = 0"
+  no_path_last               | 1               | "a·0 = 0"
+  extend_associates          | 3               | "(a·b)·c = a·(b·c)"
+  distributes_from_the_left  | 3               | "a·(b + c) = a·b + a·c"
+  distributes_from_the_right | 3               | "(a + b)·c = a·c + b·c"
+  repeat_unrolls             | 1               | "a* = 1 + a·a*"
+  repeat_of_choice           | 2               | "(a + b)* = (a*·b)*·a*"
+  repeat_of_extension        | 2               | "(a·b)* = 1 + a·(b·a)*·b"
+}
+
+// `samples` has the values of the equation's a, b and c, and its sides came to `left` and `right`.
+pub data Violation<Value> { law: Law, samples: List<Value>, left: Value, right: Value }
+
+pub Violation<Value: Shown> is Shown {
+  fn text(self) -> Text {
+    names = ["a", "b", "c"]
+    values = List.filled_by(@samples.size, at => "{names[at]} = {@samples[at]}")
+    "{@law.equation} fails for {values.join(", ")}: the left is {@left}, and the right is {@right}"
+  }
+}
+
+// Tries each law on every combination of the samples, and returns one violation of each that fails.
+// An empty list is evidence and not proof, so include odd values. It takes n³ steps for n samples.
+//
+// It also tries `no_path`, `empty_path` and the `repeat` of each, which any table may come to hold.
+pub fn check_laws<A: Arithmetic>(arithmetic: A, samples: [A.Value]) -> List<Violation<A.Value>> {
+  check_laws_by(arithmetic, samples, (left, right) => left == right)
+}
+
+// The same for an arithmetic that rounds. `is_same` says whether two results are close enough.
+pub fn check_laws_by<A: Arithmetic>(
+  arithmetic: A,
+  samples: [A.Value],
+  is_same: fn(A.Value, A.Value) -> Bool,
+) -> List<Violation<A.Value>> {
+  values = values_to_try(arithmetic, samples)
+  Law.all.filter_map(law => find_violation(law, arithmetic, values, is_same))
+}
+
+fn values_to_try<A: Arithmetic>(arithmetic: A, samples: [A.Value]) -> List<A.Value> {
+  var values = List<A.Value>()
+  for sample in samples { values.push_unique(sample) }
+  values.push_unique(arithmetic.no_path())
+  values.push_unique(arithmetic.empty_path())
+  for repeated in values.map(value => arithmetic.repeat(value)) { values.push_unique(repeated) }
+  values
+}
+
+fn find_violation<A: Arithmetic>(
+  law: Law,
+  arithmetic: A,
+  values: [A.Value],
+  is_same: fn(A.Value, A.Value) -> Bool,
+) -> Violation<A.Value>? {
+  // A variable that the law doesn't use needs only one value.
+  for a in values {
+    for b in if law.variables >= 2 { values } else { values.first_items(1) } {
+      for c in if law.variables >= 3 { values } else { values.first_items(1) } {
+        (left, right) = sides(law, arithmetic, a, b, c)
+        if not is_same(left, right) {
+          return Violation { law, samples: copy [a, b, c].first_items(law.variables), left, right }
+        }
+      }
+    }
+  }
+
+  none
+}
+
+// Works out the two sides of a law's equation.
+fn sides<A: Arithmetic>(
+  law: Law,
+  ops: A,
+  a: A.Value,
+  b: A.Value,
+  c: A.Value,
+) -> (A.Value, A.Value) {
+  match law {
+    :choose_no_path => (ops.choose(ops.no_path(), a), a)
+    :choose_commutes => (ops.choose(a, b), ops.choose(b, a))
+    :choose_associates => (ops.choose(ops.choose(a, b), c), ops.choose(a, ops.choose(b, c)))
+    :empty_path_first => (ops.extend(ops.empty_path(), a), a)
+    :empty_path_last => (ops.extend(a, ops.empty_path()), a)
+    :no_path_first => (ops.extend(ops.no_path(), a), ops.no_path())
+    :no_path_last => (ops.extend(a, ops.no_path()), ops.no_path())
+    :extend_associates => (ops.extend(ops.extend(a, b), c), ops.extend(a, ops.extend(b, c)))
+    :distributes_from_the_left =>
+      (ops.extend(a, ops.choose(b, c)), ops.choose(ops.extend(a, b), ops.extend(a, c)))
+    :distributes_from_the_right =>
+      (ops.extend(ops.choose(a, b), c), ops.choose(ops.extend(a, c), ops.extend(b, c)))
+    :repeat_unrolls => (ops.repeat(a), ops.choose(ops.empty_path(), ops.extend(a, ops.repeat(a))))
+    :repeat_of_choice => {
+      laps = ops.repeat(a)
+      (ops.repeat(ops.choose(a, b)), ops.extend(ops.repeat(ops.extend(laps, b)), laps))
+    }
+    :repeat_of_extension => {
+      rotated = ops.extend(ops.extend(a, ops.repeat(ops.extend(b, a))), b)
+      (ops.repeat(ops.extend(a, b)), ops.choose(ops.empty_path(), rotated))
+    }
+  }
+}

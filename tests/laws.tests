@@ -1,0 +1,109 @@
+import path_algebra { Arithmetic, Capacity, Chance, Cheapest, Cost, Count, Counted, Law, Likeliest }
+import path_algebra { Reachable, Violation, Widest, check_laws, check_laws_by }
+
+type Width = Int where it >= 0
+type Percent = Int where 0 <= it <= 100
+
+expect check_laws(Reachable {}, []).is_empty()
+
+test "Cheapest is lawful" (amounts: [Int; 4]) {
+  expect check_laws(Cheapest {}, amounts.map(Cost.of) + [Cost.unbounded]).is_empty()
+}
+
+test "Widest is lawful" (widths: [Width; 4]) {
+  expect check_laws(Widest {}, widths.map(width => Capacity.of(width))).is_empty()
+}
+
+test "Counted is lawful" (numbers: [u64; 4]) {
+  expect check_laws(Counted {}, numbers.map(Count.of)).is_empty()
+}
+
+test "Likeliest is lawful, apart from rounding" (percents: [Percent; 4]) {
+  chances = percents.map(percent => Chance.of(F64(percent) / 100.0))
+  is_lawful =
+    check_laws_by(Likeliest {}, chances, (a, b) => a == b or a.ln.is_near(b.ln, 1e-12)).is_empty()
+  expect is_lawful
+}
+
+test "an exact check notices rounding" {
+  chances = [0.1, 0.2, 0.3, 0.7].map(Chance.of)
+  expect check_laws(Likeliest {}, chances).map(found => found.law) == [Law.extend_associates]
+}
+
+// Cheapest costs, with the common mistake of thinking that a loop never helps.
+data IgnoresLoops {}
+
+IgnoresLoops is Arithmetic {
+  Value = Cost
+
+  fn no_path(self) -> Cost { :unreachable }
+  fn empty_path(self) -> Cost { Cost.of(0) }
+  fn extend(self, first: Cost, second: Cost) -> Cost { Cheapest {}.extend(first, second) }
+  fn choose(self, one: Cost, other: Cost) -> Cost { Cheapest {}.choose(one, other) }
+  fn repeat(self, _lap: Cost) -> Cost { Cost.of(0) }
+}
+
+test "a violation names its law and the samples that break it" {
+  expect check_laws(IgnoresLoops {}, [Cost.of(3)]).is_empty()
+
+  found = check_laws(IgnoresLoops {}, [Cost.of(3), Cost.of(-2)])
+  expect found.map(violation => "{violation}") == [
+    "a* = 1 + a·a* fails for a = -2: the left is 0, and the right is -2",
+    "(a·b)* = 1 + a·(b·a)*·b fails for a = -2, b = -2: the left is 0, and the right is -4",
+  ]
+}
+
+// Any operations at all on three values.
+type Digit = Int where 0 <= it < 3
+data Arbitrary { sums: [[Digit; 3]; 3], products: [[Digit; 3]; 3], repeats: [Digit; 3] }
+
+Arbitrary is Arithmetic {
+  Value = Digit
+
+  fn no_path(self) -> Digit { 0 }
+  fn empty_path(self) -> Digit { 1 }
+  fn extend(self, first: Digit, second: Digit) -> Digit { @products[first][second] }
+  fn choose(self, one: Digit, other: Digit) -> Digit { @sums[one][other] }
+  fn repeat(self, lap: Digit) -> Digit { @repeats[lap] }
+}
+
+// Works out one side of a law from the text that users read, and so without the checker's code.
+fn evaluate(side: Str, ops: Arbitrary, samples: [Digit]) -> Digit {
+  for operator in [" + ", "·"] {
+    for at in reverse 0..side.size {
+      before = side.bytes[..at]
+      is_outermost = before.count(c => c == '(') == before.count(c => c == ')')
+      if not is_outermost or not side.bytes[at..].starts_with(operator) { continue }
+      left = evaluate(side[..at], ops, samples)
+      right = evaluate(side[at + operator.size..], ops, samples)
+      return if operator == "·" { ops.products[left][right] } else { ops.sums[left][right] }
+    }
+  }
+
+  if side.strip_suffix("*") is some(lap) { return ops.repeats[evaluate(lap, ops, samples)] }
+  match side {
+    "0" => 0
+    "1" => 1
+    "a" | "b" | "c" => samples[side[0] - 'a']
+    else => evaluate(side[1..side.size - 1], ops, samples)
+  }
+}
+
+fn evaluate_sides(law: Law, ops: Arbitrary, samples: [Digit]) -> (Digit, Digit) {
+  (left, right) = law.equation.cut_text(" = ")
+  (evaluate(left, ops, samples), evaluate(right else panic("a law has two sides"), ops, samples))
+}
+
+test "it reports just the equations that are false, with samples that show it" (ops: Arbitrary) {
+  triples = List.filled_by(27, n => [Digit(n / 9), Digit(n / 3 % 3), Digit(n % 3)])
+  broken = Law.all.filter(law => triples.any(samples => {
+    (left, right) = evaluate_sides(law, ops, samples)
+    left != right
+  }))
+
+  found = check_laws(ops, [2])
+  expect found.map(violation => violation.law) == broken
+  for Violation { law, samples, left, right } in found {
+    expect left != right and evaluate_sides(law, ops, samples) == (left, right)
+  }
+}
