@@ -25,6 +25,12 @@ pub fn Graph.add_edge(edit self, take from: Node, take to: Node, take label: Lab
   @edges.push(Edge { from, to, label })
 }
 
+// Adds all of another graph's nodes and edges. The two are joined at the nodes that both have.
+pub fn Graph.add_graph(edit self, other: Graph<Node, Label>) {
+  for node in other.nodes() { @add_node(node) }
+  for edge in other.edges { @add_edge(edge.from, edge.to, edge.label) }
+}
+
 // Returns the same graph with other labels, such as each road's toll as a Cost.
 pub fn Graph.map<Node: Key + Copy + Owned, Label: Copy + Owned, Other: Copy + Owned, E>(
   self,

@@ -1,0 +1,88 @@
+import path_algebra { Arithmetic, Capacity, Cheapest, Cost, Count, Counted, Edge, Graph }
+import path_algebra { UnknownNode, Widest, closure, summarize }
+import ./samples { Letter, Link, Node, Spelling, graph_of, node_count, one_word }
+
+fn expect_same_between<A: Arithmetic>(
+  boundary: [Int],
+  whole: Graph<Int, A.Value>,
+  reduced: Graph<Int, A.Value>,
+  arithmetic: A,
+) {
+  before = closure(whole, arithmetic)
+  after = closure(reduced, arithmetic)
+  for from in boundary {
+    for to in boundary { expect after.get(from, to) == before.get(from, to) }
+  }
+}
+
+fn expect_faithful<A: Arithmetic>(graph: Graph<Int, A.Value>, arithmetic: A, boundary: [Int]) {
+  summary = summarize(graph, arithmetic, boundary)
+  expect summary.nodes() == Set.of(boundary).keys()
+  expect Set.of(summary.edges.map(edge => (edge.from, edge.to))).size == summary.edges.size
+  expect summary.edges.all(edge => edge.label != arithmetic.no_path())
+  expect_same_between(boundary, graph, summary, arithmetic)
+}
+
+test "a summary keeps costs, capacities and counts" (links: List<Link<i8>>, kept: List<Node>) {
+  graph = graph_of(links)
+  boundary = kept.map(node => Int(node))
+  expect_faithful(graph.map(label => Cost.of(label)), Cheapest {}, boundary)
+  expect_faithful(graph.map(label => Capacity.of(Int(label).abs())), Widest {}, boundary)
+  expect_faithful(graph.map(label => Count.of(u64(Int(label).abs()))), Counted {}, boundary)
+}
+
+test "a summary keeps every walk, with its edges in order" (links: List<Link<Letter>>, kept: Node) {
+  expect_faithful(graph_of(links).map(one_word), Spelling { longest: 4 }, [kept, 0])
+}
+
+test "summaries of two regions can be joined" (west: List<Link<Letter>>, east: List<Link<Letter>>) {
+  // The regions share nodes 0 and 1, and the east's other nodes are moved out of the way.
+  western = graph_of(west).map(one_word)
+  var eastern = graph_of(List<Link<Letter>>()).map(one_word)
+  for link in east {
+    eastern.add_edge(moved(link.from), moved(link.to), one_word(link.label))
+  }
+
+  var whole = copy western
+  whole.add_graph(eastern)
+
+  spelling = Spelling { longest: 3 }
+  var joined = summarize(western, spelling, [0, 1])
+  joined.add_graph(summarize(eastern, spelling, [0, 1]))
+  expect_same_between([0, 1], whole, joined, spelling)
+}
+
+fn moved(node: Int) -> Int {
+  if node < 2 { node } else { node + node_count }
+}
+
+test "an edge of a summary stands for the walks that meet no boundary node on the way" {
+  var graph = Graph<Text, Int>.new()
+  graph.add_edge("a", "x", 1)
+  graph.add_edge("x", "b", 2)
+  graph.add_edge("b", "c", 4)
+  summary = summarize(graph.map(Cost.of), Cheapest {}, ["a", "b", "c"])
+  expect summary.edges == [
+    Edge { from: "a", to: "b", label: Cost.of(3) },
+    Edge { from: "b", to: "c", label: Cost.of(4) },
+  ]
+}
+
+test "a boundary node has to be in the graph" {
+  var graph = Graph<Text, Cost>.new()
+  graph.add_node("a")
+  expect summarize(graph, Cheapest {}, ["a", "z"]) fails UnknownNode { node: "z" }
+  expect summarize(graph, Cheapest {}, []).nodes().is_empty()
+}
+
+// Eliminating the hub first would make 25 million edges.
+test "a hub is left until its spokes have gone" {
+  var graph = Graph<Int, Cost>.new()
+  for spoke in 1..=5000 {
+    graph.add_edge(0, spoke, Cost.of(spoke))
+    graph.add_edge(spoke, 0, Cost.of(spoke))
+  }
+
+  summary = summarize(graph, Cheapest {}, [7, 5000])
+  expect closure(summary, Cheapest {}).get(7, 5000) == Cost.of(5007)
+}
