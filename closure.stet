@@ -67,7 +67,7 @@ fn fill_table<Node: Key + Copy + Owned, A: Arithmetic>(
   order: [Size],
 ) -> Table<Node, A.Value> {
   var rows = direct_rows(graph, arithmetic)
-  for node in order { eliminate(edit rows, node, arithmetic) }
+  eliminate(edit rows, order, arithmetic)
 
   // Elimination only finds walks that have an edge.
   for node, edit row in rows {
@@ -91,16 +91,4 @@ fn direct_rows<Node: Key + Copy + Owned, A: Arithmetic>(
   }
 
   rows
-}
-
-// Adds to each pair the walks that arrive at `node`, loop there any number of times, and go on.
-fn eliminate<A: Arithmetic>(edit rows: [List<A.Value>], node: Size, arithmetic: A) {
-  laps = arithmetic.repeat(rows[node][node])
-  onward = rows[node].map(value => arithmetic.extend(laps, value))
-  for edit row in rows {
-    arrival = copy row[node]
-    for to, edit value in row {
-      value = arithmetic.choose(value, arithmetic.extend(arrival, onward[to]))
-    }
-  }
 }

@@ -6,7 +6,7 @@ pub module
 
 import big { Nat }
 
-part graph, closure, summary, laws
+part graph, elimination, closure, summary, laws
 part arithmetics/cheapest, arithmetics/widest, arithmetics/likeliest
 part arithmetics/counted, arithmetics/reachable
 

@@ -8,51 +8,100 @@ pub UnknownNode<Node: Owned + Shown> is Shown {
   fn text(self) -> Text { "the boundary has {@node}, which isn't in the graph" }
 }
 
-// Eliminates every node that isn't in `boundary`, and returns a graph of those that are. Its
-// `closure` has the same value for each pair of them as the whole graph's does.
+// Eliminates every node that isn't in `boundary`, and returns a graph of those that are, in the
+// graph's order. Its `closure` has the same value for each pair of them as the whole graph's does.
 //
 // The summary has at most one edge from each node to each, which stands for the walks that meet no
 // boundary node on the way. So it can replace the graph inside a larger network, as long as the
 // rest of that network only touches the boundary.
 //
-// It never makes a table of the whole graph, so a sparse one can be very large.
+// It only makes a full table once what's left is dense, so a sparse graph can be very large.
 pub fn summarize<Node: Key + Copy + Owned, A: Arithmetic>(
   graph: Graph<Node, A.Value>,
   arithmetic: A,
   boundary: [Node],
 ) -> Graph<Node, A.Value> fails UnknownNode<Node> {
-  var is_interior = List.filled(graph.nodes().size, true)
-  for node in boundary {
-    number = graph.numbering.numbers.get(node) else fail UnknownNode { node }
-    is_interior[number] = false
+  if boundary.first_where(node => not graph.numbering.numbers.has(node)) is some(node) {
+    fail UnknownNode { node }
   }
 
-  var network = network_of(graph, arithmetic)
+  kept = Set.of(boundary)
+  remove_densely(remove_sparsely(graph, kept, arithmetic), kept, arithmetic)
+}
+
+// Removes all the nodes that aren't to be kept, by way of a full table.
+fn remove_densely<Node: Key + Copy + Owned, A: Arithmetic>(
+  graph: Graph<Node, A.Value>,
+  kept: Set<Node>,
+  arithmetic: A,
+) -> Graph<Node, A.Value> {
+  nodes = graph.nodes()
+  numbers = List.filled_by<Size>(nodes.size, node => node)
+  interior = numbers.filter(node => not kept.has(nodes[node]))
+  boundary = numbers.filter(node => kept.has(nodes[node]))
+
+  // The boundary alone may be too large for a table.
+  if interior.is_empty() { return graph }
+
+  var rows = direct_rows(graph, arithmetic)
+  eliminate(edit rows, interior, arithmetic)
+
+  var summary = Graph<Node, A.Value>.new()
+  for node in boundary { summary.add_node(nodes[node]) }
+  for from in boundary {
+    for to in boundary {
+      value = rows[from][to]
+      if value != arithmetic.no_path() { summary.add_edge(nodes[from], nodes[to], value) }
+    }
+  }
+
+  summary
+}
+
+// A step in a full table is about this many times as fast as one in a sparse table.
+const dense_speedup = 32
+
+// Removes nodes that aren't to be kept, until a full table would be quicker for those that are
+// left.
+fn remove_sparsely<Node: Key + Copy + Owned, A: Arithmetic>(
+  graph: Graph<Node, A.Value>,
+  kept: Set<Node>,
+  arithmetic: A,
+) -> Graph<Node, A.Value> {
+  nodes = graph.nodes()
+  var network = network_of(graph, arithmetic), is_removed = List.filled(nodes.size, false)
+  var remaining = nodes.size
+  is_interior = nodes.map(node => not kept.has(node))
+
   var queue = Heap<Candidate>()
-  for node, is_candidate in is_interior {
-    if is_candidate { queue.push(network.candidate(node), is_easier) }
+  for node in 0..nodes.size {
+    if is_interior[node] { queue.push(network.candidate(node), is_easier) }
   }
 
   while queue.pop(is_easier) is some(next) {
     // A node is queued again whenever its edges change, which leaves stale entries behind.
-    if not is_interior[next.node] or next != network.candidate(next.node) { continue }
+    if is_removed[next.node] or next != network.candidate(next.node) { continue }
+    if next.work > remaining * remaining / dense_speedup { break }
+
     neighbors = network.neighbors(next.node)
     bypass(edit network, next.node, arithmetic)
-    is_interior[next.node] = false
+    is_removed[next.node] = true
+    remaining -= 1
     for node in neighbors {
       if is_interior[node] { queue.push(network.candidate(node), is_easier) }
     }
   }
 
-  var summary = Graph<Node, A.Value>.new()
-  for node in boundary { summary.add_node(node) }
-  for from, leaving in network.leaving {
-    for to, value in leaving {
-      summary.add_edge(graph.nodes()[from], graph.nodes()[to], value)
-    }
+  var rest = Graph<Node, A.Value>.new()
+  for number, node in nodes {
+    if not is_removed[number] { rest.add_node(node) }
   }
 
-  summary
+  for from, leaving in network.leaving {
+    for to, value in leaving { rest.add_edge(nodes[from], nodes[to], value) }
+  }
+
+  rest
 }
 
 // Eliminating a node joins each edge into it with each edge out of it, and `work` counts those

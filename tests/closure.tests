@@ -1,26 +1,35 @@
 import path_algebra { Arithmetic, BadOrder, Capacity, Cheapest, Cost, Count, Counted, Graph }
 import path_algebra { Widest, closure, closure_in_order }
-import ./samples { Letter, Link, Spelling, Words, graph_of, node_count, one_word, shuffled_nodes }
+import ./samples { Letter, Link, Spelling, Words, graph_of, large_graph, one_word, shuffled_nodes }
 
 const longest = 3
 
-fn add_walks(edit found: [Words], at: Int, word: Str, links: [Link<Letter>]) {
+fn add_walks(edit found: [Words], at: Int, word: Str, graph: Graph<Int, Letter>) {
   found[at].increment(word)
   if word.size == longest { return }
-  for link in links {
-    if link.from == at {
-      add_walks(edit found, link.to, word + link.label.name, links)
+  for edge in graph.edges {
+    if edge.from == at {
+      add_walks(edit found, edge.to, word + edge.label.name, graph)
     }
   }
 }
 
-test "a value has every walk once, with its edges in order" (links: List<Link<Letter>>) {
-  table = closure(graph_of(links).map(one_word), Spelling { longest })
-  for from in 0..node_count {
-    var found = List.filled(node_count, Words())
-    add_walks(edit found, from, "", links)
+fn expect_every_walk(graph: Graph<Int, Letter>) {
+  table = closure(graph.map(one_word), Spelling { longest })
+  for from in graph.nodes() {
+    var found = List.filled(graph.nodes().size, Words())
+    add_walks(edit found, from, "", graph)
     for to, words in found { expect table.get(from, to) == words }
   }
+}
+
+test "a value has every walk once, with its edges in order" (links: List<Link<Letter>>) {
+  expect_every_walk(graph_of(links))
+}
+
+test "no walk is lost or doubled between batches" {
+  size = each(31, 32, 33, 64, 75)
+  expect_every_walk(large_graph(size, size * 2, seed: size))
 }
 
 fn expect_same_table<A: Arithmetic>(graph: Graph<Int, A.Value>, arithmetic: A, order: [Int]) {

@@ -74,3 +74,14 @@ pub Spelling is Arithmetic {
 pub type Letter = a | b | c
 
 pub fn one_word(letter: Letter) -> Words { Map.of_pairs([(copy letter.name, 1)]) }
+
+// A graph that's too large for one batch of eliminations. Its edges spell a, b or c.
+pub fn large_graph(size: Size, edge_count: Int, seed: Int) -> Graph<Int, Letter> {
+  var graph = Graph<Int, Letter>.new(), rng = random.new(seed)
+  for node in 0..size { graph.add_node(node) }
+  for _ in 0..edge_count {
+    graph.add_edge(rng.below(size), rng.below(size), Letter.all[rng.below(3)])
+  }
+
+  graph
+}

@@ -1,6 +1,6 @@
 import path_algebra { Arithmetic, Capacity, Cheapest, Cost, Count, Counted, Edge, Graph }
 import path_algebra { UnknownNode, Widest, closure, summarize }
-import ./samples { Letter, Link, Node, Spelling, graph_of, node_count, one_word }
+import ./samples { Letter, Link, Node, Spelling, graph_of, large_graph, node_count, one_word }
 
 fn expect_same_between<A: Arithmetic>(
   boundary: [Int],
@@ -17,7 +17,7 @@ fn expect_same_between<A: Arithmetic>(
 
 fn expect_faithful<A: Arithmetic>(graph: Graph<Int, A.Value>, arithmetic: A, boundary: [Int]) {
   summary = summarize(graph, arithmetic, boundary)
-  expect summary.nodes() == Set.of(boundary).keys()
+  expect summary.nodes() == graph.nodes().filter(node => boundary.has(node))
   expect Set.of(summary.edges.map(edge => (edge.from, edge.to))).size == summary.edges.size
   expect summary.edges.all(edge => edge.label != arithmetic.no_path())
   expect_same_between(boundary, graph, summary, arithmetic)
@@ -33,6 +33,32 @@ test "a summary keeps costs, capacities and counts" (links: List<Link<i8>>, kept
 
 test "a summary keeps every walk, with its edges in order" (links: List<Link<Letter>>, kept: Node) {
   expect_faithful(graph_of(links).map(one_word), Spelling { longest: 4 }, [kept, 0])
+}
+
+// Nodes with no edges make a full table look wasteful, so the padded graph never gets one.
+test "sparse and full tables give the same summary" (links: List<Link<Letter>>, kept: Node) {
+  graph = graph_of(links).map(one_word)
+  var padded = copy graph, padded_boundary: List<Int> = [kept, 0]
+  for node in 100..140 {
+    padded.add_node(node)
+    padded_boundary.push(node)
+  }
+
+  sparse = summarize(padded, Spelling { longest: 4 }, padded_boundary).edges
+  usual = summarize(graph, Spelling { longest: 4 }, [kept, 0]).edges
+  expect sparse.size == usual.size and sparse.all(edge => usual.has(edge))
+}
+
+test "a graph that starts sparse and ends dense keeps every walk" {
+  graph = large_graph(60, each(70, 120, 200), seed: each(1, 2)).map(one_word)
+  expect_faithful(graph, Spelling { longest: 4 }, List.filled_by(12, at => at * 5))
+}
+
+test "a boundary that's too large for a table doesn't get one" {
+  var graph = Graph<Int, Cost>.new()
+  for node in 0..100_000 { graph.add_edge(node, node + 1, Cost.of(1)) }
+  summary = summarize(graph, Cheapest {}, List.filled_by(50_001, at => at * 2))
+  expect summary.edges.size == 50_000 and summary.edges.all(edge => edge.label == Cost.of(2))
 }
 
 test "summaries of two regions can be joined" (west: List<Link<Letter>>, east: List<Link<Letter>>) {
