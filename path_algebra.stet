@@ -5,6 +5,8 @@
 pub module
 
 import big { Nat }
+import ./theory/kinds { Amount }
+import ./theory/semiring { Semiring }
 
 part graph, elimination, closure, summary, laws
 part arithmetics/cheapest, arithmetics/widest, arithmetics/likeliest
@@ -19,16 +21,27 @@ pub trait Arithmetic {
 
   // The value between two nodes that no walk joins.
   no_path(self) -> Self.Value uses nothing
+    claim @meaning(result) == @semiring().zero()
 
   // The value of staying where you are.
   empty_path(self) -> Self.Value uses nothing
+    claim @meaning(result) == @semiring().one()
 
   // The value of going one way and then onward from where it ends.
   extend(self, first: Self.Value, second: Self.Value) -> Self.Value uses nothing
+    claim @meaning(result) == @semiring().times(@meaning(first), @meaning(second))
 
   // The value of having both alternatives.
   choose(self, one: Self.Value, other: Self.Value) -> Self.Value uses nothing
+    claim @meaning(result) == @semiring().plus(@meaning(one), @meaning(other))
 
   // The value of going around a loop any number of times, including none.
   repeat(self, lap: Self.Value) -> Self.Value uses nothing
+    claim @meaning(result) == @semiring().star(@meaning(lap))
+
+  // The package's proofs see an arithmetic through these two, which a caller's own leaves out. The
+  // defaults give every value the same meaning, so no claim says anything about such an arithmetic.
+  internal spec semiring(self) -> Semiring { Semiring.of(:trivial) }
+
+  internal spec meaning(self, _value: Self.Value) -> Amount { :exactly(0) }
 }

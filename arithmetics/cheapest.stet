@@ -50,4 +50,14 @@ pub Cheapest is Arithmetic {
       :unbounded => :unbounded
     }
   }
+
+  spec fn semiring(self) -> Semiring { Semiring.of(:min_plus) }
+
+  spec fn meaning(self, cost: Cost) -> Amount {
+    match cost {
+      :unreachable => :infinity
+      :finite(amount) => :exactly(amount)
+      :unbounded => :minus_infinity
+    }
+  }
 }

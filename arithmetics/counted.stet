@@ -68,6 +68,16 @@ pub Counted is Arithmetic {
   fn repeat(self, lap: Count) -> Count {
     if lap.is_zero() { Count.of(1) } else { Count.infinite() }
   }
+
+  spec fn semiring(self) -> Semiring { Semiring.of(:counting) }
+
+  spec fn meaning(self, count: Count) -> Amount {
+    match count.tally {
+      :small(number) => :exactly(number)
+      :large(number) => :exactly(number.value())
+      :infinite => :infinity
+    }
+  }
 }
 
 fn Count.finite_nat(self) -> Nat { @to_nat() else panic("the caller has ruled out infinity") }

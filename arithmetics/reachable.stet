@@ -11,4 +11,10 @@ pub Reachable is Arithmetic {
   fn extend(self, first: Bool, second: Bool) -> Bool { first & second }
   fn choose(self, one: Bool, other: Bool) -> Bool { one | other }
   fn repeat(self, _lap: Bool) -> Bool { true }
+
+  spec fn semiring(self) -> Semiring { Semiring.of(:max_min) }
+
+  spec fn meaning(self, is_open: Bool) -> Amount {
+    if is_open { :infinity } else { :minus_infinity }
+  }
 }

@@ -47,4 +47,11 @@ pub Widest is Arithmetic {
   }
 
   fn repeat(self, _lap: Capacity) -> Capacity { Capacity.unlimited() }
+
+  spec fn semiring(self) -> Semiring { Semiring.of(:max_min) }
+
+  spec fn meaning(self, capacity: Capacity) -> Amount {
+    if capacity.width == 0 { return :minus_infinity }
+    if capacity.width == no_limit { :infinity } else { :exactly(capacity.width) }
+  }
 }
