@@ -6,6 +6,7 @@ pub type Table<Node: Key + Copy + Owned, Value: Copy + Owned> {
   numbering: Numbering<Node>,
   rows: List<List<Value>>,
 }
+  claim is_square(@rows, @numbering.nodes.size)
 
 // Returns the graph's nodes, in the graph's order.
 pub fn Table.nodes(self) -> [Node] { @numbering.nodes }
@@ -23,7 +24,9 @@ pub fn closure<Node: Key + Copy + Owned, A: Arithmetic>(
   graph: Graph<Node, A.Value>,
   arithmetic: A,
 ) -> Table<Node, A.Value> {
-  fill_table(graph, arithmetic, List.filled_by(graph.nodes().size, node => node))
+  claim is_closure(result, graph, arithmetic)
+
+  fill_table(graph, arithmetic, graph.nodes())
 }
 
 // The same, but it eliminates the nodes in the given order, which has to name each of them once.
@@ -33,7 +36,25 @@ pub fn closure_in_order<Node: Key + Copy + Owned, A: Arithmetic>(
   arithmetic: A,
   order: [Node],
 ) -> Table<Node, A.Value> fails BadOrder<Node> {
-  fill_table(graph, arithmetic, graph.numbering.number_order(order))
+  claim succeeds == is_reordering(order, graph.nodes())
+  claim if succeeds { is_closure(result, graph, arithmetic) }
+
+  graph.numbering.check_order(order)
+  fill_table(graph, arithmetic, order)
+}
+
+// For claims: the table has the graph's value for every pair of its nodes.
+internal spec fn is_closure<Node: Key + Copy + Owned, A: Arithmetic>(
+  table: Table<Node, A.Value>,
+  graph: Graph<Node, A.Value>,
+  arithmetic: A,
+) -> Bool {
+  every from in graph.nodes() {
+    every to in graph.nodes() {
+      table.get(from, to) is some(value)
+        and arithmetic.meaning(value) == value_between(graph, arithmetic, from, to)
+    }
+  }
 }
 
 pub type BadOrder<Node: Owned> = unknown(Node) | repeated(Node) | left_out(Node)
@@ -48,47 +69,59 @@ pub BadOrder<Node: Owned + Shown> is Shown {
   }
 }
 
-fn Numbering.number_order(self, order: [Node]) -> List<Size> fails BadOrder<Node> {
-  var numbers = List<Size>(), is_listed = List.filled(@nodes.size, false)
-  for node in order {
-    number = @numbers.get(node) else fail :unknown(node)
-    if is_listed[number] { fail :repeated(node) }
-    is_listed[number] = true
-    numbers.push(number)
+fn Numbering.check_order(self, order: [Node]) fails BadOrder<Node> {
+  claim succeeds == is_reordering(order, @nodes)
+
+  var listed = Set<Node>()
+  for at, node in order {
+    invariant has_no_repeats(order[..at])
+    invariant every other: Node { listed.has(other) == order[..at].has(other) }
+    invariant every other in order[..at] { @numbers.has(other) }
+
+    if not @numbers.has(node) { fail :unknown(node) }
+    if listed.has(node) { fail :repeated(node) }
+    listed.add(node)
   }
 
-  if is_listed.find(false) is some(number) { fail :left_out(@nodes[number]) }
-  numbers
+  if @nodes.first_where(node => not listed.has(node)) is some(node) { fail :left_out(node) }
 }
 
 fn fill_table<Node: Key + Copy + Owned, A: Arithmetic>(
   graph: Graph<Node, A.Value>,
   arithmetic: A,
-  order: [Size],
+  order: [Node],
 ) -> Table<Node, A.Value> {
-  var rows = direct_rows(graph, arithmetic)
-  eliminate(edit rows, order, arithmetic)
+  proved require is_reordering(order, graph.nodes())
+  claim is_closure(result, graph, arithmetic)
+
+  spec s = arithmetic.semiring()
+  spec arcs = arcs_of(graph.edges, arithmetic)
+  spec nodes = graph.nodes()
+  var rows = rows_after(graph, arithmetic, order)
+  prove every from in nodes {
+    every to in nodes {
+      via(s, arcs, order, from, to) == via(s, arcs, nodes, from, to)
+    }
+  } by {
+    any_order(s, arcs, order, nodes, from, to)
+  }
 
   // Elimination only finds walks that have an edge.
-  for node, edit row in rows {
-    row[node] = arithmetic.choose(arithmetic.empty_path(), row[node])
+  for node in 0..rows.size {
+    invariant is_square(rows, nodes.size)
+    invariant every i in 0..nodes.size {
+      every j in 0..nodes.size {
+        arithmetic.meaning(rows[i][j])
+          == if i < node {
+            total(s, arcs, nodes, nodes[i], nodes[j])
+          } else {
+            via(s, arcs, nodes, nodes[i], nodes[j])
+          }
+      }
+    }
+
+    rows[node][node] = arithmetic.choose(arithmetic.empty_path(), rows[node][node])
   }
 
   Table { numbering: graph.numbering, rows }
-}
-
-// Returns the value of the edges that go straight from each node to each other.
-fn direct_rows<Node: Key + Copy + Owned, A: Arithmetic>(
-  graph: Graph<Node, A.Value>,
-  arithmetic: A,
-) -> List<List<A.Value>> {
-  size = graph.nodes().size
-  var rows = List.filled(size, List.filled(size, arithmetic.no_path()))
-  for edge in graph.edges {
-    from = graph.numbering.numbers[edge.from]
-    to = graph.numbering.numbers[edge.to]
-    rows[from][to] = arithmetic.choose(rows[from][to], edge.label)
-  }
-
-  rows
 }

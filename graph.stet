@@ -9,6 +9,9 @@ pub type Graph<Node: Key + Copy + Owned, Label: Copy + Owned> {
   numbering: Numbering<Node>,
   pub readonly edges: List<Edge<Node, Label>>,
 }
+  claim every edge in @edges {
+    @numbering.numbers.has(edge.from) and @numbering.numbers.has(edge.to)
+  }
 
 pub fn Graph.new() -> Graph<Node, Label> { Graph { numbering: Numbering.new(), edges: [] } }
 
@@ -40,8 +43,31 @@ pub fn Graph.map<Node: Key + Copy + Owned, Label: Copy + Owned, Other: Copy + Ow
   Graph { numbering: @numbering, edges }
 }
 
+// For claims: the value of all the walks from one node to another.
+internal spec fn value_between<Node: Key + Copy + Owned, A: Arithmetic>(
+  graph: Graph<Node, A.Value>,
+  arithmetic: A,
+  from: Node,
+  to: Node,
+) -> Amount {
+  total(arithmetic.semiring(), arcs_of(graph.edges, arithmetic), graph.nodes(), from, to)
+}
+
+internal spec fn arcs_of<Node: Key + Copy + Owned, A: Arithmetic>(
+  edges: [Edge<Node, A.Value>],
+  arithmetic: A,
+) -> [Arc<Node>] {
+  edges.map(edge => Arc<Node> {
+    from: edge.from,
+    to: edge.to,
+    amount: arithmetic.meaning(edge.label),
+  })
+}
+
 // Numbers nodes from 0, so that elimination can index lists and needn't hash the caller's keys.
 type Numbering<Node: Key + Copy + Owned> { nodes: List<Node>, numbers: Map<Node, Size> }
+  claim every number, node in @nodes { @numbers.get(node) == number }
+  claim every node, number in @numbers { number < @nodes.size and @nodes[number] == node }
 
 fn Numbering.new() -> Numbering<Node> { Numbering { nodes: [], numbers: Map() } }
 

@@ -5,12 +5,15 @@
 pub module
 
 import big { Nat }
-import ./theory/kinds { Amount }
-import ./theory/semiring { Semiring }
+import ./theory/kinds { Amount, Kind }
+import ./theory/semiring { Semiring, identities }
+import ./theory/swap { with_detour }
+import ./theory/values { Arc, any_order, direct, has_no_repeats, is_reordering, total, via }
 
 part graph, elimination, closure, summary, laws
 part arithmetics/cheapest, arithmetics/widest, arithmetics/likeliest
 part arithmetics/counted, arithmetics/reachable
+part proofs/elimination
 
 // Says how the values of paths join and combine. A value stands for a whole set of walks between
 // two nodes, such as the least of their costs or how many there are.
@@ -41,7 +44,13 @@ pub trait Arithmetic {
 
   // The package's proofs see an arithmetic through these two, which a caller's own leaves out. The
   // defaults give every value the same meaning, so no claim says anything about such an arithmetic.
-  internal spec semiring(self) -> Semiring { Semiring.of(:trivial) }
+  internal spec kind(self) -> Kind { :trivial }
 
-  internal spec meaning(self, _value: Self.Value) -> Amount { :exactly(0) }
+  internal spec meaning(self, _value: Self.Value) -> Amount {
+    claim @semiring().has(result)
+
+    :exactly(0)
+  }
 }
+
+internal spec fn Arithmetic.semiring(self) -> Semiring { Semiring.of(@kind()) }

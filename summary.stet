@@ -37,15 +37,13 @@ fn remove_densely<Node: Key + Copy + Owned, A: Arithmetic>(
 ) -> Graph<Node, A.Value> {
   nodes = graph.nodes()
   numbers = List.filled_by<Size>(nodes.size, node => node)
-  interior = numbers.filter(node => not kept.has(nodes[node]))
+  interior = nodes.filter(node => not kept.has(node))
   boundary = numbers.filter(node => kept.has(nodes[node]))
 
   // The boundary alone may be too large for a table.
   if interior.is_empty() { return graph }
 
-  var rows = direct_rows(graph, arithmetic)
-  eliminate(edit rows, interior, arithmetic)
-
+  rows = rows_after(graph, arithmetic, interior)
   var summary = Graph<Node, A.Value>.new()
   for node in boundary { summary.add_node(nodes[node]) }
   for from in boundary {

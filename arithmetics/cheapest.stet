@@ -51,7 +51,7 @@ pub Cheapest is Arithmetic {
     }
   }
 
-  spec fn semiring(self) -> Semiring { Semiring.of(:min_plus) }
+  spec fn kind(self) -> Kind { :min_plus }
 
   spec fn meaning(self, cost: Cost) -> Amount {
     match cost {

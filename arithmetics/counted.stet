@@ -69,7 +69,7 @@ pub Counted is Arithmetic {
     if lap.is_zero() { Count.of(1) } else { Count.infinite() }
   }
 
-  spec fn semiring(self) -> Semiring { Semiring.of(:counting) }
+  spec fn kind(self) -> Kind { :counting }
 
   spec fn meaning(self, count: Count) -> Amount {
     match count.tally {

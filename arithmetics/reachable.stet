@@ -12,7 +12,7 @@ pub Reachable is Arithmetic {
   fn choose(self, one: Bool, other: Bool) -> Bool { one | other }
   fn repeat(self, _lap: Bool) -> Bool { true }
 
-  spec fn semiring(self) -> Semiring { Semiring.of(:max_min) }
+  spec fn kind(self) -> Kind { :max_min }
 
   spec fn meaning(self, is_open: Bool) -> Amount {
     if is_open { :infinity } else { :minus_infinity }

@@ -48,7 +48,7 @@ pub Widest is Arithmetic {
 
   fn repeat(self, _lap: Capacity) -> Capacity { Capacity.unlimited() }
 
-  spec fn semiring(self) -> Semiring { Semiring.of(:max_min) }
+  spec fn kind(self) -> Kind { :max_min }
 
   spec fn meaning(self, capacity: Capacity) -> Amount {
     if capacity.width == 0 { return :minus_infinity }
