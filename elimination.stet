@@ -125,7 +125,7 @@ fn apply_pivots<A: Arithmetic>(edit row: [A.Value], pivots: [Pivot<A.Value>], ar
     }
 
     arrival = copy row[pivot.node]
-    proof nothing_arrives(arithmetic.semiring())
+    proof no_path_laws(arithmetic.semiring())
     if arrival != arithmetic.no_path() { add_detours(edit row, arrival, pivot.onward, arithmetic) }
   }
 }

@@ -15,6 +15,26 @@ pub type Graph<Node: Key + Copy + Owned, Label: Copy + Owned> {
 
 pub fn Graph.new() -> Graph<Node, Label> { Graph { numbering: Numbering.new(), edges: [] } }
 
+fn Graph.of_nodes(nodes: [Node]) -> Graph<Node, Label> {
+  claim result.edges.size == 0
+  claim every node: Node { result.has_node(node) == nodes.has(node) }
+
+  var numbering = Numbering<Node>.new()
+  for at, node in nodes {
+    invariant every other: Node { numbering.numbers.has(other) == nodes[..at].has(other) }
+
+    numbering.add(node)
+  }
+
+  Graph { numbering, edges: [] }
+}
+
+pub fn Graph.has_node(self, node: Node) -> Bool {
+  claim result == @nodes().has(node)
+
+  @numbering.numbers.has(node)
+}
+
 // Returns the nodes in the order that they were first mentioned.
 pub fn Graph.nodes(self) -> [Node] { @numbering.nodes }
 

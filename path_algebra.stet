@@ -6,14 +6,15 @@ pub module
 
 import big { Nat }
 import ./theory/kinds { Amount, Kind }
-import ./theory/semiring { Semiring, identities }
+import ./theory/semiring { Semiring, no_path_laws }
 import ./theory/swap { with_detour }
 import ./theory/values { Arc, any_order, direct, has_no_repeats, is_reordering, total, via }
+import ./theory/values { is_split, one_more, removal_keeps_totals }
 
-part graph, elimination, closure, summary, laws
+part graph, elimination, closure, network, summary, laws
 part arithmetics/cheapest, arithmetics/widest, arithmetics/likeliest
 part arithmetics/counted, arithmetics/reachable
-part proofs/elimination
+part proofs/elimination, proofs/summary
 
 // Says how the values of paths join and combine. A value stands for a whole set of walks between
 // two nodes, such as the least of their costs or how many there are.

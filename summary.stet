@@ -21,7 +21,14 @@ pub fn summarize<Node: Key + Copy + Owned, A: Arithmetic>(
   arithmetic: A,
   boundary: [Node],
 ) -> Graph<Node, A.Value> fails UnknownNode<Node> {
-  if boundary.first_where(node => not graph.numbering.numbers.has(node)) is some(node) {
+  claim succeeds == every node in boundary { graph.has_node(node) }
+  claim if succeeds {
+    every node: Node { result.has_node(node) == boundary.has(node) }
+  }
+
+  claim if succeeds { keeps_values(result, graph, arithmetic) }
+
+  if boundary.first_where(node => not graph.has_node(node)) is some(node) {
     fail UnknownNode { node }
   }
 
@@ -29,143 +36,220 @@ pub fn summarize<Node: Key + Copy + Owned, A: Arithmetic>(
   remove_densely(remove_sparsely(graph, kept, arithmetic), kept, arithmetic)
 }
 
-// Removes all the nodes that aren't to be kept, by way of a full table.
-fn remove_densely<Node: Key + Copy + Owned, A: Arithmetic>(
-  graph: Graph<Node, A.Value>,
-  kept: Set<Node>,
+// For claims: any two of the summary's nodes have the same value as they do in the whole graph.
+internal spec fn keeps_values<Node: Key + Copy + Owned, A: Arithmetic>(
+  summary: Graph<Node, A.Value>,
+  whole: Graph<Node, A.Value>,
   arithmetic: A,
-) -> Graph<Node, A.Value> {
-  nodes = graph.nodes()
-  numbers = List.filled_by<Size>(nodes.size, node => node)
-  interior = nodes.filter(node => not kept.has(node))
-  boundary = numbers.filter(node => kept.has(nodes[node]))
-
-  // The boundary alone may be too large for a table.
-  if interior.is_empty() { return graph }
-
-  rows = rows_after(graph, arithmetic, interior)
-  var summary = Graph<Node, A.Value>.new()
-  for node in boundary { summary.add_node(nodes[node]) }
-  for from in boundary {
-    for to in boundary {
-      value = rows[from][to]
-      if value != arithmetic.no_path() { summary.add_edge(nodes[from], nodes[to], value) }
+) -> Bool {
+  every from in summary.nodes() {
+    every to in summary.nodes() {
+      value_between(summary, arithmetic, from, to) == value_between(whole, arithmetic, from, to)
     }
   }
-
-  summary
 }
 
-// A step in a full table is about this many times as fast as one in a sparse table.
-const dense_speedup = 32
-
-// Removes nodes that aren't to be kept, until a full table would be quicker for those that are
-// left.
+// Removes nodes that aren't to be kept, until a full table would be quicker for the rest of them.
 fn remove_sparsely<Node: Key + Copy + Owned, A: Arithmetic>(
   graph: Graph<Node, A.Value>,
   kept: Set<Node>,
   arithmetic: A,
 ) -> Graph<Node, A.Value> {
+  claim every node: Node {
+    if result.has_node(node) { graph.has_node(node) }
+  }
+
+  claim every node in graph.nodes() {
+    if kept.has(node) { result.has_node(node) }
+  }
+
+  claim keeps_values(result, graph, arithmetic)
+
   nodes = graph.nodes()
-  var network = network_of(graph, arithmetic), is_removed = List.filled(nodes.size, false)
-  var remaining = nodes.size
-  is_interior = nodes.map(node => not kept.has(node))
-
-  var queue = Heap<Candidate>()
-  for node in 0..nodes.size {
-    if is_interior[node] { queue.push(network.candidate(node), is_easier) }
-  }
-
-  while queue.pop(is_easier) is some(next) {
-    // A node is queued again whenever its edges change, which leaves stale entries behind.
-    if is_removed[next.node] or next != network.candidate(next.node) { continue }
-    if next.work > remaining * remaining / dense_speedup { break }
-
-    neighbors = network.neighbors(next.node)
-    bypass(edit network, next.node, arithmetic)
-    is_removed[next.node] = true
-    remaining -= 1
-    for node in neighbors {
-      if is_interior[node] { queue.push(network.candidate(node), is_easier) }
+  spec arcs = arcs_of(graph.edges, arithmetic)
+  var network = network_of(graph, arithmetic), removed = Set<Node>()
+  var schedule = Schedule.new(nodes.map(node => not kept.has(node)))
+  spec var order = List<Node>()
+  loop {
+    invariant schedule.is_pending.size == nodes.size and has_no_repeats(order)
+    invariant every node: Node { removed.has(node) == order.has(node) }
+    invariant every node in order { graph.has_node(node) and not kept.has(node) }
+    invariant every i in 0..nodes.size {
+      if schedule.is_pending[i] { not kept.has(nodes[i]) and not removed.has(nodes[i]) }
     }
+
+    invariant is_without(arithmetic, network, arcs, nodes, order)
+
+    node = schedule.next(network) else break
+    spec before = network
+    bypass(edit network, node, arithmetic)
+    proof one_more_bypassed(arithmetic, before, network, arcs, nodes, order, node)
+    removed.add(nodes[node])
+    spec order = order + [nodes[node]]
   }
 
-  var rest = Graph<Node, A.Value>.new()
-  for number, node in nodes {
-    if not is_removed[number] { rest.add_node(node) }
+  var rest = Graph<Node, A.Value>.of_nodes(nodes.filter(node => not removed.has(node)))
+  prove every node: Node {
+    rest.has_node(node) == (graph.has_node(node) and not order.has(node))
   }
 
-  for from, leaving in network.leaving {
-    for to, value in leaving { rest.add_edge(nodes[from], nodes[to], value) }
-  }
-
+  add_links(edit rest, network, nodes, arithmetic)
+  proof direct_edges_keep_values(rest, graph, order, arithmetic)
   rest
 }
 
-// Eliminating a node joins each edge into it with each edge out of it, and `work` counts those
-// pairs. Taking the easiest node first (Markowitz's rule) keeps a sparse graph sparse for longer.
-data Candidate { work: Int, node: Size }
-
-fn is_easier(a: Candidate, b: Candidate) -> Bool { (a.work, a.node) < (b.work, b.node) }
-
-// A sparse table. For each node, it has the edges that leave it, and the nodes with an edge to it.
-type Network<Value: Copy + Owned> { leaving: List<Map<Size, Value>>, sources: List<Set<Size>> }
-
-fn Network.candidate(self, node: Size) -> Candidate {
-  Candidate { work: @sources[node].size * @leaving[node].size, node }
-}
-
-fn Network.neighbors(self, node: Size) -> Set<Size> {
-  @sources[node].union(Set.of(@leaving[node].keys()))
-}
-
-fn network_of<Node: Key + Copy + Owned, A: Arithmetic>(
-  graph: Graph<Node, A.Value>,
-  arithmetic: A,
-) -> Network<A.Value> {
-  size = graph.nodes().size
-  var network = Network<A.Value> {
-    leaving: List.filled(size, Map()),
-    sources: List.filled(size, Set()),
-  }
-
-  for edge in graph.edges {
-    from = graph.numbering.numbers[edge.from]
-    to = graph.numbering.numbers[edge.to]
-    connect(edit network, from, to, edge.label, arithmetic)
-  }
-
-  network
-}
-
-// Adds an edge, or merges it into the one that's there.
-fn connect<A: Arithmetic>(
-  edit network: Network<A.Value>,
-  from: Size,
-  to: Size,
-  take value: A.Value,
+// Adds the network's edges to a graph that has their ends, and has no edges yet.
+fn add_links<Node: Key + Copy + Owned, A: Arithmetic>(
+  edit graph: Graph<Node, A.Value>,
+  network: Network<A.Value>,
+  nodes: [Node],
   arithmetic: A,
 ) {
-  if edit network.leaving[from].get(to) is some(known) {
-    known = arithmetic.choose(known, value)
-  } else if value != arithmetic.no_path() {
-    network.leaving[from][to] = value
-    network.sources[to].add(from)
+  proved require graph.edges.size == 0 and has_no_repeats(nodes) and nodes.size == network.size()
+  proved require every i in 0..nodes.size {
+    every j in 0..nodes.size {
+      if network.has_link(i, j) { graph.has_node(nodes[i]) and graph.has_node(nodes[j]) }
+    }
+  }
+
+  claim identical(graph.numbering, old graph.numbering)
+  claim every i in 0..nodes.size {
+    every j in 0..nodes.size {
+      direct_between(graph, arithmetic, nodes[i], nodes[j]) == link(arithmetic, network, i, j)
+    }
+  }
+
+  spec zero = arithmetic.semiring().zero()
+  proof no_path_laws(arithmetic.semiring())
+  for from, leaving in network.leaving {
+    invariant identical(graph.numbering, old graph.numbering)
+    invariant every i in 0..nodes.size {
+      every j in 0..nodes.size {
+        direct_between(graph, arithmetic, nodes[i], nodes[j])
+          == if i < from { link(arithmetic, network, i, j) } else { zero }
+      }
+    }
+
+    for to, value in leaving {
+      invariant identical(graph.numbering, old graph.numbering)
+      invariant every i in 0..nodes.size {
+        every j in 0..nodes.size {
+          direct_between(graph, arithmetic, nodes[i], nodes[j])
+            == if i < from or (i == from and not _rest.has(j)) {
+              link(arithmetic, network, i, j)
+            } else {
+              zero
+            }
+        }
+      }
+
+      prove network.has_link(from, to)
+      add_path(edit graph, nodes[from], nodes[to], value, arithmetic)
+    }
   }
 }
 
-// Replaces a node's edges with ones that go around it. This is `eliminate` for a sparse table.
-fn bypass<A: Arithmetic>(edit network: Network<A.Value>, node: Size, arithmetic: A) {
-  var exits = replace(edit network.leaving[node], Map())
-  laps = arithmetic.repeat(exits.swap_remove(node) else arithmetic.no_path())
-  onward = exits.map((to, value) => (to, arithmetic.extend(laps, value)))
-  for to, _ in exits { network.sources[to].swap_remove(node) }
+// Removes all the nodes that aren't to be kept, by way of a full table.
+fn remove_densely<Node: Key + Copy + Owned, A: Arithmetic>(
+  take graph: Graph<Node, A.Value>,
+  kept: Set<Node>,
+  arithmetic: A,
+) -> Graph<Node, A.Value> {
+  claim every node: Node {
+    result.has_node(node) == ((old graph).has_node(node) and kept.has(node))
+  }
 
-  for from in replace(edit network.sources[node], Set()) {
-    if from == node { continue }
-    arrival = network.leaving[from].swap_remove(node) else panic("a source has an edge to the node")
-    for (to, rest) in onward {
-      connect(edit network, from, to, arithmetic.extend(arrival, rest), arithmetic)
+  claim keeps_values(result, old graph, arithmetic)
+
+  // The boundary alone may be too large for a table.
+  if graph.nodes().all(node => kept.has(node)) { return graph }
+
+  interior = graph.nodes().filter(node => not kept.has(node))
+  rows = rows_after(graph, arithmetic, interior)
+
+  var summary = Graph<Node, A.Value>.of_nodes(graph.nodes().filter(node => kept.has(node)))
+  add_cells(edit summary, rows, graph.numbering, arithmetic)
+  proof direct_edges_keep_values(summary, graph, interior, arithmetic)
+  summary
+}
+
+// Gives a graph that has no edges yet the table's value for each pair of its nodes.
+fn add_cells<Node: Key + Copy + Owned, A: Arithmetic>(
+  edit graph: Graph<Node, A.Value>,
+  rows: [List<A.Value>],
+  numbering: Numbering<Node>,
+  arithmetic: A,
+) {
+  spec own = (old graph).nodes()
+
+  proved require graph.edges.size == 0 and is_square(rows, numbering.nodes.size)
+  proved require every node in graph.nodes() { numbering.numbers.has(node) }
+  claim identical(graph.numbering, old graph.numbering)
+  claim every from in own {
+    every to in own {
+      direct_between(graph, arithmetic, from, to)
+        == arithmetic.meaning(rows[numbering.numbers[from]][numbering.numbers[to]])
     }
   }
+
+  nodes = copy graph.nodes()
+  numbers = nodes.map(node => numbering.numbers[node])
+  spec zero = arithmetic.semiring().zero()
+  proof no_path_laws(arithmetic.semiring())
+  for from in 0..nodes.size {
+    invariant identical(graph.numbering, old graph.numbering)
+    invariant every i in 0..nodes.size {
+      every j in 0..nodes.size {
+        direct_between(graph, arithmetic, nodes[i], nodes[j])
+          == if i < from { arithmetic.meaning(rows[numbers[i]][numbers[j]]) } else { zero }
+      }
+    }
+
+    for to in 0..nodes.size {
+      invariant identical(graph.numbering, old graph.numbering)
+      invariant every i in 0..nodes.size {
+        every j in 0..nodes.size {
+          direct_between(graph, arithmetic, nodes[i], nodes[j])
+            == if i < from or (i == from and j < to) {
+              arithmetic.meaning(rows[numbers[i]][numbers[j]])
+            } else {
+              zero
+            }
+        }
+      }
+
+      add_path(edit graph, nodes[from], nodes[to], rows[numbers[from]][numbers[to]], arithmetic)
+    }
+  }
+}
+
+// Adds an edge between two of the graph's nodes, unless its value is `no_path`.
+fn add_path<Node: Key + Copy + Owned, A: Arithmetic>(
+  edit graph: Graph<Node, A.Value>,
+  from: Node,
+  to: Node,
+  value: A.Value,
+  arithmetic: A,
+) {
+  proved require graph.has_node(from) and graph.has_node(to)
+  claim identical(graph.numbering, old graph.numbering)
+  claim every a: Node {
+    every b: Node {
+      direct_between(graph, arithmetic, a, b)
+        == if a == from and b == to {
+          arithmetic.semiring()
+            .plus(direct_between(old graph, arithmetic, a, b), arithmetic.meaning(value))
+        } else {
+          direct_between(old graph, arithmetic, a, b)
+        }
+    }
+  }
+
+  proof no_path_laws(arithmetic.semiring())
+  if value == arithmetic.no_path() { return }
+  graph.add_edge(from, to, value)
+  prove identical(
+    arcs_of(graph.edges, arithmetic)[..graph.edges.size - 1],
+    arcs_of((old graph).edges, arithmetic),
+  )
 }

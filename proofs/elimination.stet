@@ -115,16 +115,6 @@ proof fn one_more_pivot<A: Arithmetic>(
   prove (batch + [pivot.node])[..batch.size] == batch
 }
 
-// This is why a row with no way to a pivot's node can be skipped.
-proof fn nothing_arrives(s: Semiring) {
-  claim every a: Amount { s.times(s.zero(), a) == s.zero() } by { identities(s, a) }
-  claim every a: Amount {
-    if s.has(a) { s.plus(a, s.zero()) == a }
-  } by {
-    identities(s, a)
-  }
-}
-
 proof fn batches_add_up<A: Arithmetic>(
   arithmetic: A,
   start: [List<A.Value>],

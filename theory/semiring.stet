@@ -73,6 +73,21 @@ pub proof fn identities(s: Semiring, a: Amount) {
   laws_hold(s, a, s.zero(), a)
 }
 
+// This is why work on a missing path can be skipped.
+pub proof fn no_path_laws(s: Semiring) {
+  claim every a: Amount {
+    s.times(s.zero(), a) == s.zero() and s.times(a, s.zero()) == s.zero()
+  } by {
+    identities(s, a)
+  }
+
+  claim every a: Amount {
+    if s.has(a) { s.plus(a, s.zero()) == a and s.plus(s.zero(), a) == a }
+  } by {
+    identities(s, a)
+  }
+}
+
 pub proof fn plus_commutes(s: Semiring, a: Amount, b: Amount) {
   claim s.plus(a, b) == s.plus(b, a)
 

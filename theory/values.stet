@@ -217,3 +217,80 @@ pub proof fn one_more<Node: Equal>(
 
   prove (order + [node])[..order.size] == order
 }
+
+// Whether each node of `whole` is in just one of the two parts, once, and they have no others.
+pub spec fn is_split<Node: Equal>(whole: [Node], removed: [Node], kept: [Node]) -> Bool {
+  has_no_repeats(whole)
+    and has_no_repeats(removed)
+    and has_no_repeats(kept)
+    and (every node in whole { removed.has(node) != kept.has(node) })
+    and (every node in removed { whole.has(node) })
+    and (every node in kept { whole.has(node) })
+}
+
+// Finishing the elimination in a summary is like eliminating the interior first in the whole graph.
+pub proof fn removal_keeps_totals<Node: Equal>(
+  s: Semiring,
+  arcs: [Arc<Node>],
+  nodes: [Node],
+  removed: [Node],
+  summary: [Arc<Node>],
+  kept: [Node],
+) {
+  require is_split(nodes, removed, kept)
+  require every from in kept {
+    every to in kept {
+      direct(s, summary, from, to) == via(s, arcs, removed, from, to)
+    }
+  }
+
+  claim every from in kept {
+    every to in kept {
+      total(s, summary, kept, from, to) == total(s, arcs, nodes, from, to)
+    }
+  } by {
+    parts_are_a_reordering(nodes, removed, kept)
+    any_order(s, arcs, removed + kept, nodes, from, to)
+    via_resumes(s, arcs, removed, summary, kept, kept.size, from, to)
+    prove kept[..kept.size] == kept
+  }
+}
+
+proof fn parts_are_a_reordering<Node: Equal>(nodes: [Node], removed: [Node], kept: [Node]) {
+  require is_split(nodes, removed, kept)
+
+  claim is_reordering(removed + kept, nodes)
+}
+
+proof fn via_resumes<Node: Equal>(
+  s: Semiring,
+  arcs: [Arc<Node>],
+  removed: [Node],
+  summary: [Arc<Node>],
+  kept: [Node],
+  done: Int,
+  from: Node,
+  to: Node,
+) {
+  require 0 <= done <= kept.size, kept.has(from), kept.has(to)
+  require every a in kept {
+    every b in kept { direct(s, summary, a, b) == via(s, arcs, removed, a, b) }
+  }
+
+  decreases done
+
+  claim via(s, summary, kept[..done], from, to) == via(s, arcs, removed + kept[..done], from, to)
+
+  if done == 0 {
+    prove removed + kept[..done] == removed
+    return
+  }
+
+  node = kept[done - 1]
+  prove removed + kept[..done] == removed + kept[..done - 1] + [node]
+  one_more(s, arcs, removed + kept[..done - 1], node, from, to)
+  via_resumes(s, arcs, removed, summary, kept, done - 1, from, to)
+  via_resumes(s, arcs, removed, summary, kept, done - 1, from, node)
+  via_resumes(s, arcs, removed, summary, kept, done - 1, node, node)
+  via_resumes(s, arcs, removed, summary, kept, done - 1, node, to)
+}
