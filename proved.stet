@@ -1,8 +1,27 @@
 // Generic code is proved for the types that it's used with, so this file uses it with each exact
 // arithmetic. It has no "pub module" line, so the package's users can't import it.
-import ./path_algebra { Arithmetic, Cheapest, Counted, Graph, Reachable, Widest }
-import ./path_algebra { closure, closure_in_order, summarize }
+import ./path_algebra { Arithmetic, Cheapest, Count, Counted, Graph, Reachable, Widest }
+import ./path_algebra { arcs_of, closure, closure_in_order, summarize }
 import ./theory/kinds { Amount, Kind, Tables }
+import ./theory/loops { counts_follow_walks, has_walk, has_walk_with_loop }
+
+// An edge that's labeled infinite would make a count infinite with no loop, so those are left out.
+pub fn count_between(graph: Graph<Int, Count>, from: Int, to: Int) -> Count? {
+  spec arcs = arcs_of(graph.edges, Counted {})
+  spec has_finite_edges = every edge in graph.edges { not edge.label.is_infinite() }
+
+  claim if has_finite_edges and graph.has_node(from) and graph.has_node(to) {
+    result is some(count)
+      and count.is_infinite() == has_walk_with_loop(arcs, from, to)
+      and count.is_zero() == not has_walk(arcs, from, to)
+  }
+
+  proof if has_finite_edges {
+    counts_follow_walks(Counted {}.semiring(), arcs, graph.nodes(), from, to)
+  }
+
+  closure(graph, Counted {}).get(from, to)
+}
 
 // Runs any arithmetic that has finitely many values.
 pub data Tabled { tables: Tables }

@@ -104,7 +104,7 @@ proof fn still_a_reordering<Node: Equal>(one: [Node], other: [Node], at: Int) {
   claim is_reordering(one[..one.size - 1], other[..at] + other[at + 1..])
 }
 
-proof fn can_go_last<Node: Equal>(
+pub proof fn can_go_last<Node: Equal>(
   s: Semiring,
   arcs: [Arc<Node>],
   before: [Node],
