@@ -1,10 +1,52 @@
-// Generic code is proved for the types that it's used with, so this file uses it with each exact
-// arithmetic. It has no "pub module" line, so the package's users can't import it.
-import ./path_algebra { Arithmetic, Cheapest, Count, Counted, Graph, Reachable, Widest }
-import ./path_algebra { arcs_of, closure, closure_in_order, summarize }
+// The three promises in SPEC.md, stated of the calls that a user makes. This file has no
+// "pub module" line, so the package's users can't import it.
+import ./path_algebra {
+  Arithmetic, Capacity, Cheapest, Cost, Count, Counted, Graph, Reachable, Widest,
+}
+import ./path_algebra { arcs_of, closure, closure_in_order, counts_have_one_form, summarize }
 import ./theory/kinds { Amount, Kind, Tables }
 import ./theory/loops { counts_follow_walks, has_walk, has_walk_with_loop }
 
+// The table is the same in any order of elimination.
+fn in_two_orders<A: Arithmetic>(
+  graph: Graph<Int, A.Value>,
+  arithmetic: A,
+  order: [Int],
+  from: Int,
+  to: Int,
+) -> (A.Value?, A.Value?) {
+  claim if succeeds and graph.has_node(from) and graph.has_node(to) {
+    agree(arithmetic, result.0, result.1)
+  }
+
+  (
+    closure(graph, arithmetic).get(from, to),
+    closure_in_order(graph, arithmetic, order).get(from, to),
+  )
+}
+
+// Removing interior nodes never changes the value between two boundary nodes.
+fn whole_and_summarized<A: Arithmetic>(
+  graph: Graph<Int, A.Value>,
+  arithmetic: A,
+  boundary: [Int],
+  from: Int,
+  to: Int,
+) -> (A.Value?, A.Value?) {
+  claim if succeeds and boundary.has(from) and boundary.has(to) {
+    agree(arithmetic, result.0, result.1)
+  }
+
+  summary = summarize(graph, arithmetic, boundary)
+  (closure(graph, arithmetic).get(from, to), closure(summary, arithmetic).get(from, to))
+}
+
+spec fn agree<A: Arithmetic>(arithmetic: A, one: A.Value?, other: A.Value?) -> Bool {
+  one is some(a) and other is some(b) and arithmetic.meaning(a) == arithmetic.meaning(b)
+}
+
+// A count is infinite exactly when a loop lies on some walk between the pair.
+//
 // An edge that's labeled infinite would make a count infinite with no loop, so those are left out.
 pub fn count_between(graph: Graph<Int, Count>, from: Int, to: Int) -> Count? {
   spec arcs = arcs_of(graph.edges, Counted {})
@@ -21,6 +63,43 @@ pub fn count_between(graph: Graph<Int, Count>, from: Int, to: Int) -> Count? {
   }
 
   closure(graph, Counted {}).get(from, to)
+}
+
+// Values that agree are `==`, so the claims above hide no difference between two answers.
+pub proof fn agreeing_is_equality() {
+  claim every a: Cost {
+    every b: Cost { agree(Cheapest {}, a, b) == (a == b) }
+  }
+
+  claim every a: Capacity {
+    every b: Capacity { agree(Widest {}, a, b) == (a == b) }
+  }
+
+  claim every a: Bool {
+    every b: Bool { agree(Reachable {}, a, b) == (a == b) }
+  }
+
+  claim every a: Count {
+    every b: Count { agree(Counted {}, a, b) == (a == b) }
+  } by {
+    counts_have_one_form(a, b)
+  }
+}
+
+// Generic code is proved for the types that it's used with, so this uses it with each.
+pub fn use_each_arithmetic(tabled: Tabled) {
+  use_with(Cheapest {})
+  use_with(Widest {})
+  use_with(Counted {})
+  use_with(Reachable {})
+  use_with(tabled)
+}
+
+fn use_with<A: Arithmetic>(arithmetic: A) {
+  var graph = Graph<Int, A.Value>.new()
+  graph.add_node(0)
+  _ = in_two_orders(graph, arithmetic, [0], 0, 0)
+  _ = whole_and_summarized(graph, arithmetic, [0], 0, 0)
 }
 
 // Runs any arithmetic that has finitely many values.
@@ -51,19 +130,4 @@ pub Tabled is Arithmetic {
 
 fn Tabled.element(self, n: Int) -> Int {
   if 0 <= n < @tables.size { n } else { 0 }
-}
-
-pub fn use_each_arithmetic(tabled: Tabled) {
-  use_with(Cheapest {})
-  use_with(Widest {})
-  use_with(Counted {})
-  use_with(Reachable {})
-  use_with(tabled)
-}
-
-fn use_with<A: Arithmetic>(arithmetic: A) {
-  graph = Graph<Int, A.Value>.new()
-  _ = closure(graph, arithmetic)
-  _ = closure_in_order(graph, arithmetic, [])
-  _ = summarize(graph, arithmetic, [])
 }

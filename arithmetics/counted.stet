@@ -81,3 +81,9 @@ pub Counted is Arithmetic {
 }
 
 fn Count.finite_nat(self) -> Nat { @to_nat() else panic("the caller has ruled out infinity") }
+
+internal proof fn counts_have_one_form(a: Count, b: Count) {
+  claim (Counted {}.meaning(a) == Counted {}.meaning(b)) == (a == b)
+
+  if a.tally is :large(x) and b.tally is :large(y) { x.equals_by_value(y) }
+}
