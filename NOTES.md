@@ -18,3 +18,17 @@
 5. A cost never wraps or saturates, and a path that exists is never reported as missing because its
    value is extreme.
 6. The checker never blames a lawful arithmetic, and each complaint comes with samples that show it.
+
+## Other rules
+- A graph and its table list the nodes in the order that they were first mentioned, and a summary
+  keeps that order.
+- A second edge between two nodes is an alternative to the first, and doesn't replace it.
+- An edge labeled with `no_path`, such as a capacity or a count of 0, is as good as no edge.
+- A boundary may be empty, or name a node twice.
+- A summary has at most one edge for each pair, and none labeled `no_path`. An edge stands for the
+  walks that meet no boundary node on the way, so take the summary's closure for a pair's value.
+- A negative capacity, or a probability that's outside 0 to 1 or NaN, fails where it's made.
+- A chance is kept as a logarithm, so its `probability()` may differ in the last digits from the
+  number that it was made from. One that's too small for an F64 is still `is_possible()`.
+- The checker adds `no_path`, `empty_path` and each value's `repeat` to the samples, and reports
+  one violation for each broken law.
