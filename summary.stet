@@ -79,6 +79,7 @@ fn remove_sparsely<Node: Key + Copy + Owned, A: Arithmetic>(
     }
 
     invariant is_without(arithmetic, network, arcs, nodes, order)
+    decreases schedule.is_pending.count(is_pending => is_pending)
 
     node = schedule.next(network) else break
     spec before = network
