@@ -70,13 +70,13 @@ fn eliminate<A: Arithmetic>(edit rows: [List<A.Value>], order: [Size], arithmeti
 
   var done = 0
   while done < order.size {
+    // Between batches, the table is just as it would be had the nodes gone one by one.
     invariant is_after(arithmetic, rows, old rows, order[..done])
 
     batch = order[done..].first_items(batch_size)
     spec before = rows
     eliminate_batch(edit rows, batch, arithmetic)
     proof batches_add_up(arithmetic, old rows, order[..done], before, batch, rows)
-    prove order[..done] + batch == order[..done + batch.size]
     done += batch.size
   }
 }
@@ -107,7 +107,6 @@ fn pivots_for<A: Arithmetic>(
     laps = arithmetic.repeat(row[node])
     pivot = Pivot { node, onward: row.map(value => arithmetic.extend(laps, value)) }
     proof one_more_pivot(arithmetic, pivots, pivot, rows, batch[..at])
-    prove batch[..at] + [node] == batch[..at + 1]
     pivots.push(pivot)
   }
 

@@ -20,11 +20,7 @@ fn Graph.of_nodes(nodes: [Node]) -> Graph<Node, Label> {
   claim every node: Node { result.has_node(node) == nodes.has(node) }
 
   var numbering = Numbering<Node>.new()
-  for at, node in nodes {
-    invariant every other: Node { numbering.numbers.has(other) == nodes[..at].has(other) }
-
-    numbering.add(node)
-  }
+  for node in nodes { numbering.add(node) }
 
   Graph { numbering, edges: [] }
 }

@@ -54,7 +54,6 @@ fn connect<A: Arithmetic>(
     j == to or identical(network.leaving[from].get(j), (old network).leaving[from].get(j))
   }
 
-  proof no_path_laws(arithmetic.semiring())
   if edit network.leaving[from].get(to) is some(known) {
     known = arithmetic.choose(known, value)
   } else if value != arithmetic.no_path() {
@@ -148,7 +147,6 @@ fn reroute<A: Arithmetic>(
 
   arrival = network.leaving[from].swap_remove(node) else panic("a source has an edge to the node")
   for to, rest in onward {
-    invariant only_row_changed(network, old network, from)
     invariant every j: Size {
       has_gone_on(
         arithmetic,

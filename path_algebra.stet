@@ -9,7 +9,7 @@ import ./theory/kinds { Amount, Kind }
 import ./theory/semiring { Semiring, no_path_laws }
 import ./theory/swap { with_detour }
 import ./theory/values { Arc, any_order, direct, has_no_repeats, is_reordering, total, via }
-import ./theory/values { is_split, one_more, removal_keeps_totals }
+import ./theory/values { removal_keeps_totals }
 
 part graph, elimination, closure, network, summary, laws
 part arithmetics/cheapest, arithmetics/widest, arithmetics/likeliest

@@ -82,9 +82,7 @@ fn remove_sparsely<Node: Key + Copy + Owned, A: Arithmetic>(
     decreases schedule.is_pending.count(is_pending => is_pending)
 
     node = schedule.next(network) else break
-    spec before = network
     bypass(edit network, node, arithmetic)
-    proof one_more_bypassed(arithmetic, before, network, arcs, nodes, order, node)
     removed.add(nodes[node])
     spec order = order + [nodes[node]]
   }
@@ -199,15 +197,8 @@ fn add_cells<Node: Key + Copy + Owned, A: Arithmetic>(
   proof no_path_laws(arithmetic.semiring())
   for from in 0..nodes.size {
     invariant identical(graph.numbering, old graph.numbering)
-    invariant every i in 0..nodes.size {
-      every j in 0..nodes.size {
-        direct_between(graph, arithmetic, nodes[i], nodes[j])
-          == if i < from { arithmetic.meaning(rows[numbers[i]][numbers[j]]) } else { zero }
-      }
-    }
 
     for to in 0..nodes.size {
-      invariant identical(graph.numbering, old graph.numbering)
       invariant every i in 0..nodes.size {
         every j in 0..nodes.size {
           direct_between(graph, arithmetic, nodes[i], nodes[j])

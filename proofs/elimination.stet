@@ -110,9 +110,6 @@ proof fn one_more_pivot<A: Arithmetic>(
   }
 
   claim are_pivots(arithmetic, pivots + [pivot], rows, batch + [pivot.node])
-
-  prove identical((pivots + [pivot])[..pivots.size], pivots)
-  prove (batch + [pivot.node])[..batch.size] == batch
 }
 
 proof fn batches_add_up<A: Arithmetic>(
@@ -155,13 +152,10 @@ proof fn through_resumes<A: Arithmetic>(
 
   if second.last() is some(node) {
     earlier = second[..second.size - 1]
-    prove (first + second)[..first.size + earlier.size] == first + earlier
     through_resumes(arithmetic, start, first, middle, earlier, from, to)
     through_resumes(arithmetic, start, first, middle, earlier, from, node)
     through_resumes(arithmetic, start, first, middle, earlier, node, node)
     through_resumes(arithmetic, start, first, middle, earlier, node, to)
-  } else {
-    prove first + second == first
   }
 }
 

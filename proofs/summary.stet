@@ -110,37 +110,6 @@ spec fn is_without<Node: Equal, A: Arithmetic>(
   }
 }
 
-proof fn one_more_bypassed<Node: Equal, A: Arithmetic>(
-  arithmetic: A,
-  before: Network<A.Value>,
-  after: Network<A.Value>,
-  arcs: [Arc<Node>],
-  nodes: [Node],
-  removed: [Node],
-  node: Size,
-) {
-  require has_no_repeats(nodes), node < nodes.size, not removed.has(nodes[node])
-  require is_without(arithmetic, before, arcs, nodes, removed), after.size() == before.size()
-  require every from in 0..after.size() { is_rerouted(arithmetic, after, before, from, node) }
-
-  claim is_without(arithmetic, after, arcs, nodes, removed + [nodes[node]])
-
-  more = removed + [nodes[node]]
-  prove every i in 0..nodes.size { more.has(nodes[i]) == (i == node or removed.has(nodes[i])) }
-  prove every i in 0..nodes.size {
-    every j in 0..nodes.size {
-      if more.has(nodes[i]) or more.has(nodes[j]) {
-        not after.has_link(i, j)
-      } else {
-        link(arithmetic, after, i, j) == via(arithmetic.semiring(), arcs, more, nodes[i], nodes[j])
-      }
-    }
-  } by {
-    prove is_rerouted(arithmetic, after, before, i, node)
-    one_more(arithmetic.semiring(), arcs, removed, nodes[node], nodes[i], nodes[j])
-  }
-}
-
 spec fn direct_between<Node: Key + Copy + Owned, A: Arithmetic>(
   graph: Graph<Node, A.Value>,
   arithmetic: A,
@@ -173,7 +142,6 @@ proof fn direct_edges_keep_values<Node: Key + Copy + Owned, A: Arithmetic>(
 
   claim keeps_values(summary, whole, arithmetic)
 
-  prove is_split(whole.nodes(), removed, summary.nodes())
   removal_keeps_totals(
     s,
     arcs,

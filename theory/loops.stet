@@ -1,8 +1,7 @@
 // A count is infinite exactly when a loop lies on some walk, and 0 exactly when there's no walk.
 import ./kinds { Amount }
 import ./semiring { Semiring }
-import ./swap { with_detour }
-import ./values { Arc, can_go_last, direct, has_no_repeats, one_more, total, via }
+import ./values { Arc, can_go_last, direct, has_no_repeats, total, via }
 
 // The nodes that a walk visits, in order.
 pub spec data Walk<Node> { stops: List<Node> }
@@ -52,14 +51,9 @@ pub proof fn counts_follow_walks<Node: Equal>(
 
   moving = via(s, arcs, nodes, from, to)
   count = total(s, arcs, nodes, from, to)
-  prove (count is :infinity) == (moving is :infinity)
-    and is_some(count) == (from == to or is_some(moving))
 
   if from == to { is_an_example(arcs, [from], from, to) }
-  if is_some(moving) {
-    example_is_a_walk(s, arcs, nodes, from, to)
-    is_an_example(arcs, example(s, arcs, nodes, from, to), from, to)
-  }
+  if is_some(moving) { example_is_a_walk(s, arcs, nodes, from, to) }
 
   prove every walk: Walk<Node> {
     if is_walk(arcs, walk.stops, from, to) {
@@ -75,21 +69,6 @@ proof fn is_an_example<Node: Equal>(arcs: [Arc<Node>], stops: [Node], from: Node
 
   claim has_walk(arcs, from, to)
   claim has_no_repeats(stops) or has_walk_with_loop(arcs, from, to)
-
-  walk = Walk<Node> { stops }
-  prove is_walk(arcs, walk.stops, from, to)
-}
-
-proof fn count_with_detour(s: Semiring, known: Amount, arrival: Amount, lap: Amount, exit: Amount) {
-  spec count = with_detour(s, known, arrival, lap, exit)
-  spec is_open = is_some(arrival) and is_some(exit)
-
-  require s.kind is :counting, s.has(known), s.has(arrival), s.has(lap), s.has(exit)
-
-  claim is_some(count) == (is_some(known) or is_open)
-  claim (count is :infinity)
-    == (known is :infinity
-      or (is_open and (is_some(lap) or arrival is :infinity or exit is :infinity)))
 }
 
 proof fn count_after<Node: Equal>(
@@ -113,9 +92,6 @@ proof fn count_after<Node: Equal>(
   claim (count is :infinity)
     == (known is :infinity
       or (is_open and (is_some(lap) or arrival is :infinity or exit is :infinity)))
-
-  one_more(s, arcs, order, node, from, to)
-  count_with_detour(s, known, arrival, lap, exit)
 }
 
 proof fn direct_count<Node: Equal>(s: Semiring, arcs: [Arc<Node>], from: Node, to: Node) {
@@ -157,26 +133,6 @@ spec fn joined<Node: Equal>(first: [Node], second: [Node]) -> [Node] {
   first + second[1..]
 }
 
-proof fn walks_join<Node: Equal>(
-  arcs: [Arc<Node>],
-  first: [Node],
-  second: [Node],
-  from: Node,
-  middle: Node,
-  to: Node,
-) {
-  require is_walk(arcs, first, from, middle), is_walk(arcs, second, middle, to)
-
-  claim is_walk(arcs, joined(first, second), from, to)
-  claim if has_no_repeats(joined(first, second)) {
-    has_no_repeats(first) and has_no_repeats(second)
-  }
-
-  both = joined(first, second)
-  prove every i in 0..first.size { both[i] == first[i] }
-  prove every i in 0..second.size { both[first.size - 1 + i] == second[i] }
-}
-
 proof fn example_is_a_walk<Node: Equal>(
   s: Semiring,
   arcs: [Arc<Node>],
@@ -200,7 +156,6 @@ proof fn example_is_a_walk<Node: Equal>(
 
   node = order[order.size - 1]
   earlier = order[..order.size - 1]
-  prove order == earlier + [node]
   count_after(s, arcs, earlier, node, from, to)
   example_is_a_walk(s, arcs, earlier, from, to)
   if not is_some(via(s, arcs, earlier, from, node))
@@ -210,17 +165,7 @@ proof fn example_is_a_walk<Node: Equal>(
 
   example_is_a_walk(s, arcs, earlier, from, node)
   example_is_a_walk(s, arcs, earlier, node, to)
-  arrival = example(s, arcs, earlier, from, node)
-  exit = example(s, arcs, earlier, node, to)
-  if is_some(via(s, arcs, earlier, node, node)) {
-    lap = example(s, arcs, earlier, node, node)
-    example_is_a_walk(s, arcs, earlier, node, node)
-    prove lap[lap.size - 1] == lap[0]
-    walks_join(arcs, arrival, lap, from, node, node)
-    walks_join(arcs, joined(arrival, lap), exit, from, node, to)
-  } else {
-    walks_join(arcs, arrival, exit, from, node, to)
-  }
+  if is_some(via(s, arcs, earlier, node, node)) { example_is_a_walk(s, arcs, earlier, node, node) }
 }
 
 // From a walk to a count.
@@ -247,7 +192,6 @@ proof fn walk_is_counted<Node: Equal>(
   } by {
     node = stops[end]
     stretch_is_counted(s, arcs, nodes, stops, start, end)
-    counts_join(s, arcs, nodes, node, node, node)
     if start > 0 { stretch_is_counted(s, arcs, nodes, stops, 0, start) }
     if end < last { stretch_is_counted(s, arcs, nodes, stops, end, last) }
     counts_join(s, arcs, nodes, from, node, to)
@@ -267,8 +211,6 @@ proof fn stretch_is_counted<Node: Equal>(
   decreases end - start
 
   claim is_some(via(s, arcs, nodes, stops[start], stops[end])) and nodes.has(stops[end])
-
-  prove is_step(arcs, stops[end - 1], stops[end])
 
   step_is_counted(s, arcs, nodes, stops[end - 1], stops[end])
   if start < end - 1 {
@@ -291,9 +233,7 @@ proof fn step_is_counted<Node: Equal>(
 
   if order.last() is some(node) {
     earlier = order[..order.size - 1]
-    prove order == earlier + [node]
     step_is_counted(s, arcs, earlier, from, to)
-    count_after(s, arcs, earlier, node, from, to)
   } else {
     direct_count(s, arcs, from, to)
   }
@@ -317,7 +257,6 @@ proof fn counts_join<Node: Equal>(
   if nodes.find(node) is some(at) {
     before = nodes[..at]
     after = nodes[at + 1..]
-    prove nodes == before + [node] + after
     can_go_last(s, arcs, before, node, after, from, to)
     can_go_last(s, arcs, before, node, after, from, node)
     can_go_last(s, arcs, before, node, after, node, node)

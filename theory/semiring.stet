@@ -62,7 +62,7 @@ pub spec fn Semiring.star(self, a: Amount) -> Amount {
 }
 
 proof fn laws_hold(s: Semiring, a: Amount, b: Amount, c: Amount) {
-  claim s.kind.obeys_laws(a, b, c) by { unfold s.kind.is_lawful() }
+  claim s.kind.obeys_laws(a, b, c)
 }
 
 pub proof fn identities(s: Semiring, a: Amount) {
@@ -77,14 +77,10 @@ pub proof fn identities(s: Semiring, a: Amount) {
 pub proof fn no_path_laws(s: Semiring) {
   claim every a: Amount {
     s.times(s.zero(), a) == s.zero() and s.times(a, s.zero()) == s.zero()
-  } by {
-    identities(s, a)
   }
 
   claim every a: Amount {
     if s.has(a) { s.plus(a, s.zero()) == a and s.plus(s.zero(), a) == a }
-  } by {
-    identities(s, a)
   }
 }
 

@@ -130,6 +130,7 @@ proof fn as_round_trips(s: Semiring, p: Leaving, q: Leaving) {
   claim from_second(s, p, q)
     == s.times(s.star(s.times(back, over)), s.plus(q_out, s.times(back, p_out)))
 
+  // Split q's laps into its own loops and the trips to p. Then move its own loops inside the sum.
   laps = s.star(q.lap)
   star_of_plus(s, q.lap, s.times(q.across, over))
   times_associates(s, laps, q.across, over)
@@ -150,10 +151,13 @@ proof fn star_slides(s: Semiring, a: Amount, b: Amount) {
   identities(s, lap)
   identities(s, laps)
   star_of_times(s, s.one(), lap)
+
+  // Both sides come to a + a·(b·a)*·b·a. The right does so by unrolling its last lap.
   prove laps == s.plus(s.one(), s.times(laps, lap))
   distributes_left(s, a, s.one(), s.times(laps, lap))
   times_associates(s, a, laps, lap)
 
+  // The left does so by rotating its loop.
   star_of_times(s, a, b)
   distributes_right(s, s.one(), s.times(s.times(a, laps), b), a)
   times_associates(s, s.times(a, laps), b, a)

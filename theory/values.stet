@@ -84,24 +84,12 @@ pub proof fn any_order<Node: Equal>(
   earlier = one[..one.size - 1]
   if other.find(node) is some(at) {
     others = other[..at] + other[at + 1..]
-    prove other == other[..at] + [node] + other[at + 1..]
-    still_a_reordering(one, other, at)
     can_go_last(s, arcs, other[..at], node, other[at + 1..], from, to)
-    one_more(s, arcs, others, node, from, to)
     any_order(s, arcs, earlier, others, from, to)
     any_order(s, arcs, earlier, others, from, node)
     any_order(s, arcs, earlier, others, node, node)
     any_order(s, arcs, earlier, others, node, to)
   }
-}
-
-proof fn still_a_reordering<Node: Equal>(one: [Node], other: [Node], at: Int) {
-  require is_reordering(one, other),
-    one.size > 0,
-    0 <= at < other.size,
-    other[at] == one[one.size - 1]
-
-  claim is_reordering(one[..one.size - 1], other[..at] + other[at + 1..])
 }
 
 pub proof fn can_go_last<Node: Equal>(
@@ -118,10 +106,7 @@ pub proof fn can_go_last<Node: Equal>(
   claim via(s, arcs, before + [node] + after, from, to)
     == via(s, arcs, before + after + [node], from, to)
 
-  if after.size == 0 {
-    prove before + [node] + after == before + after + [node]
-    return
-  }
+  if after.size == 0 { return }
 
   last = after[after.size - 1]
   middle = after[..after.size - 1]
@@ -129,10 +114,6 @@ pub proof fn can_go_last<Node: Equal>(
   can_go_last(s, arcs, before, node, middle, from, last)
   can_go_last(s, arcs, before, node, middle, last, last)
   can_go_last(s, arcs, before, node, middle, last, to)
-  prove before + [node] + after == before + [node] + middle + [last]
-  prove before + after + [node] == before + middle + [last] + [node]
-  one_more(s, arcs, before + [node] + middle, last, from, to)
-  one_more(s, arcs, before + middle + [node], last, from, to)
   last_two_swap(s, arcs, before + middle, node, last, from, to)
 }
 
@@ -147,8 +128,6 @@ proof fn last_two_swap<Node: Equal>(
 ) {
   claim via(s, arcs, order + [p] + [q], from, to) == via(s, arcs, order + [q] + [p], from, to)
 
-  two_more(s, arcs, order, p, q, from, to)
-  two_more(s, arcs, order, q, p, from, to)
   either_order(
     s,
     via(s, arcs, order, from, to),
@@ -174,31 +153,6 @@ spec fn leaving<Node: Equal>(
   }
 }
 
-proof fn two_more<Node: Equal>(
-  s: Semiring,
-  arcs: [Arc<Node>],
-  order: [Node],
-  p: Node,
-  q: Node,
-  from: Node,
-  to: Node,
-) {
-  claim via(s, arcs, order + [p] + [q], from, to) == after_both(
-    s,
-    via(s, arcs, order, from, to),
-    via(s, arcs, order, from, p),
-    via(s, arcs, order, from, q),
-    leaving(s, arcs, order, p, q, to),
-    leaving(s, arcs, order, q, p, to),
-  )
-
-  one_more(s, arcs, order + [p], q, from, to)
-  one_more(s, arcs, order, p, from, to)
-  one_more(s, arcs, order, p, from, q)
-  one_more(s, arcs, order, p, q, q)
-  one_more(s, arcs, order, p, q, to)
-}
-
 pub proof fn one_more<Node: Equal>(
   s: Semiring,
   arcs: [Arc<Node>],
@@ -214,8 +168,6 @@ pub proof fn one_more<Node: Equal>(
     via(s, arcs, order, node, node),
     via(s, arcs, order, node, to),
   )
-
-  prove (order + [node])[..order.size] == order
 }
 
 // Whether each node of `whole` is in just one of the two parts, once, and they have no others.
@@ -249,17 +201,9 @@ pub proof fn removal_keeps_totals<Node: Equal>(
       total(s, summary, kept, from, to) == total(s, arcs, nodes, from, to)
     }
   } by {
-    parts_are_a_reordering(nodes, removed, kept)
     any_order(s, arcs, removed + kept, nodes, from, to)
     via_resumes(s, arcs, removed, summary, kept, kept.size, from, to)
-    prove kept[..kept.size] == kept
   }
-}
-
-proof fn parts_are_a_reordering<Node: Equal>(nodes: [Node], removed: [Node], kept: [Node]) {
-  require is_split(nodes, removed, kept)
-
-  claim is_reordering(removed + kept, nodes)
 }
 
 proof fn via_resumes<Node: Equal>(
@@ -281,14 +225,9 @@ proof fn via_resumes<Node: Equal>(
 
   claim via(s, summary, kept[..done], from, to) == via(s, arcs, removed + kept[..done], from, to)
 
-  if done == 0 {
-    prove removed + kept[..done] == removed
-    return
-  }
+  if done == 0 { return }
 
   node = kept[done - 1]
-  prove removed + kept[..done] == removed + kept[..done - 1] + [node]
-  one_more(s, arcs, removed + kept[..done - 1], node, from, to)
   via_resumes(s, arcs, removed, summary, kept, done - 1, from, to)
   via_resumes(s, arcs, removed, summary, kept, done - 1, from, node)
   via_resumes(s, arcs, removed, summary, kept, done - 1, node, node)
