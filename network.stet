@@ -167,7 +167,7 @@ fn reroute<A: Arithmetic>(
 // a sparse graph sparse for longer.
 type Schedule {
   is_pending: List<Bool>,
-  nodes_left: Int,
+  nodes_left: Size,
   queue: Heap<Candidate>,
   changed: List<Size>,  // The nodes whose work has to be looked at again.
 }
@@ -190,6 +190,7 @@ fn Schedule.new(take is_pending: List<Bool>) -> Schedule {
 
 // Returns none once no node is pending, or a full table would be quicker for those that are.
 fn Schedule.next<Value: Copy + Owned>(edit self, network: Network<Value>) -> Size? {
+  claim result is none or @nodes_left < old @nodes_left
   claim if result is some(node) {
     node < @is_pending.size
       and old @is_pending[node]

@@ -79,7 +79,7 @@ fn remove_sparsely<Node: Key + Copy + Owned, A: Arithmetic>(
     }
 
     invariant is_without(arithmetic, network, arcs, nodes, order)
-    decreases schedule.is_pending.count(is_pending => is_pending)
+    decreases schedule.nodes_left
 
     node = schedule.next(network) else break
     bypass(edit network, node, arithmetic)
