@@ -153,23 +153,6 @@ spec fn leaving<Node: Equal>(
   }
 }
 
-pub proof fn one_more<Node: Equal>(
-  s: Semiring,
-  arcs: [Arc<Node>],
-  order: [Node],
-  node: Node,
-  from: Node,
-  to: Node,
-) {
-  claim via(s, arcs, order + [node], from, to) == with_detour(
-    s,
-    via(s, arcs, order, from, to),
-    via(s, arcs, order, from, node),
-    via(s, arcs, order, node, node),
-    via(s, arcs, order, node, to),
-  )
-}
-
 // Whether each node of `whole` is in just one of the two parts, once, and they have no others.
 pub spec fn is_split<Node: Equal>(whole: [Node], removed: [Node], kept: [Node]) -> Bool {
   has_no_repeats(whole)
