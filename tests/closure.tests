@@ -6,7 +6,7 @@ const longest = 3
 
 fn add_walks(edit found: [Words], at: Int, word: Str, graph: Graph<Int, Letter>) {
   found[at].increment(word)
-  if word.size == longest { return }
+  if word.size >= longest { return }
   for edge in graph.edges {
     if edge.from == at {
       add_walks(edit found, edge.to, word + edge.label.name, graph)
