@@ -13,7 +13,11 @@ pub type Graph<Node: Key + Copy + Owned, Label: Copy + Owned> {
     @numbering.numbers.has(edge.from) and @numbering.numbers.has(edge.to)
   }
 
-pub fn Graph.new() -> Graph<Node, Label> { Graph { numbering: Numbering.new(), edges: [] } }
+pub fn Graph.new() -> Graph<Node, Label> {
+  claim result.nodes().size == 0 and result.edges.size == 0
+
+  Graph { numbering: Numbering.new(), edges: [] }
+}
 
 fn Graph.of_nodes(nodes: [Node]) -> Graph<Node, Label> {
   claim result.edges.size == 0
@@ -35,10 +39,18 @@ pub fn Graph.has_node(self, node: Node) -> Bool {
 pub fn Graph.nodes(self) -> [Node] { @numbering.nodes }
 
 // Adds a node, unless the graph has it. Only a node with no edges needs this.
-pub fn Graph.add_node(edit self, take node: Node) { @numbering.add(node) }
+pub fn Graph.add_node(edit self, take node: Node) {
+  claim identical(@nodes(), with_node((old self).nodes(), old node))
+  claim identical(@edges, old @edges)
+
+  @numbering.add(node)
+}
 
 // Adds a one-way edge, and any end of it that's new. An earlier edge between them stays.
 pub fn Graph.add_edge(edit self, take from: Node, take to: Node, take label: Label) {
+  claim identical(@nodes(), with_node(with_node((old self).nodes(), old from), old to))
+  claim identical(@edges, old @edges + [Edge { from: old from, to: old to, label: old label }])
+
   @numbering.add(from)
   @numbering.add(to)
   @edges.push(Edge { from, to, label })
@@ -46,8 +58,26 @@ pub fn Graph.add_edge(edit self, take from: Node, take to: Node, take label: Lab
 
 // Adds all of another graph's nodes and edges. The two are joined at the nodes that both have.
 pub fn Graph.add_graph(edit self, other: Graph<Node, Label>) {
-  for node in other.nodes() { @add_node(node) }
-  for edge in other.edges { @add_edge(edge.from, edge.to, edge.label) }
+  spec own = (old self).nodes()
+
+  claim identical(@nodes(), own + other.nodes().filter(node => not own.has(node)))
+  claim identical(@edges, old @edges + other.edges)
+
+  for at, node in other.nodes() {
+    invariant identical(@nodes(), own + other.nodes()[..at].filter(added => not own.has(added)))
+    invariant identical(@edges, old @edges)
+
+    @add_node(node)
+  }
+
+  spec all = @nodes()
+  prove every node in other.nodes() { all.has(node) }
+  for at, edge in other.edges {
+    invariant identical(@nodes(), all)
+    invariant identical(@edges, old @edges + other.edges[..at])
+
+    @add_edge(edge.from, edge.to, edge.label)
+  }
 }
 
 // Returns the same graph with other labels, such as each road's toll as a Cost.
@@ -55,8 +85,25 @@ pub fn Graph.map<Node: Key + Copy + Owned, Label: Copy + Owned, Other: Copy + Ow
   self,
   relabel: fn(Label) -> Other fails E,
 ) -> Graph<Node, Other> fails E {
+  claim if succeeds {
+    identical(result.nodes(), @nodes()) and result.edges.size == @edges.size
+  }
+
+  claim if succeeds {
+    every at, edge in result.edges {
+      edge.from == @edges[at].from
+        and edge.to == @edges[at].to
+        and identical(edge.label, relabel(@edges[at].label))
+    }
+  }
+
   edges = @edges.map(edge => Edge { from: edge.from, to: edge.to, label: relabel(edge.label) })
   Graph { numbering: @numbering, edges }
+}
+
+// For claims: a node goes last, unless it's been mentioned before.
+spec fn with_node<Node: Equal>(nodes: [Node], node: Node) -> [Node] {
+  if nodes.has(node) { nodes } else { nodes + [node] }
 }
 
 // For claims: the value of all the walks from one node to another.

@@ -98,6 +98,7 @@ pub fn use_each_arithmetic(tabled: Tabled) {
 fn use_with<A: Arithmetic>(arithmetic: A) {
   var graph = Graph<Int, A.Value>.new()
   graph.add_node(0)
+  graph.add_graph(graph.map(label => arithmetic.repeat(label)))
   _ = in_two_orders(graph, arithmetic, [0], 0, 0)
   _ = whole_and_summarized(graph, arithmetic, [0], 0, 0)
 }

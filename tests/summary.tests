@@ -78,6 +78,18 @@ test "summaries of two regions can be joined" (west: List<Link<Letter>>, east: L
   expect_same_between([0, 1], whole, joined, spelling)
 }
 
+test "a boundary node with no edges is still there once summaries are joined" {
+  var west = Graph<Text, Cost>.new(), east = Graph<Text, Cost>.new()
+  west.add_edge("a", "gate", Cost.of(1))
+  east.add_node("gate")
+  east.add_edge("quay", "dead end", Cost.of(2))
+
+  var joined = summarize(west, Cheapest {}, ["a", "gate"])
+  joined.add_graph(summarize(east, Cheapest {}, ["gate", "quay"]))
+  table = closure(joined, Cheapest {})
+  expect table.get("a", "quay") == Cost.unreachable and table.get("quay", "quay") == Cost.of(0)
+}
+
 fn moved(node: Int) -> Int {
   if node < 2 { node } else { node + node_count }
 }
