@@ -4,6 +4,8 @@ import ./path_algebra {
   Arithmetic, Capacity, Cheapest, Cost, Count, Counted, Graph, Reachable, Widest,
 }
 import ./path_algebra { arcs_of, closure, closure_in_order, counts_have_one_form, summarize }
+import ./theory/first_edge { splits_by_first_edge, starting_with, staying }
+import ./theory/semiring { no_path_laws }
 import ./theory/kinds { Amount, Kind, Tables }
 import ./theory/loops { counts_follow_walks, has_walk, has_walk_with_loop }
 
@@ -43,6 +45,27 @@ fn whole_and_summarized<A: Arithmetic>(
 
 spec fn agree<A: Arithmetic>(arithmetic: A, one: A.Value?, other: A.Value?) -> Bool {
   one is some(a) and other is some(b) and arithmetic.meaning(a) == arithmetic.meaning(b)
+}
+
+// A pair's value is that of staying put, along with each first edge followed by the value onward.
+fn by_first_edge<A: Arithmetic>(
+  graph: Graph<Int, A.Value>,
+  arithmetic: A,
+  from: Int,
+  to: Int,
+) -> A.Value? {
+  spec s = arithmetic.semiring()
+  spec arcs = arcs_of(graph.edges, arithmetic)
+  spec moving = starting_with(s, arcs, arcs, graph.nodes(), from, to)
+
+  claim if graph.has_node(from) and graph.has_node(to) {
+    result is some(value) and arithmetic.meaning(value) == s.plus(staying(s, from, to), moving)
+  }
+
+  proof splits_by_first_edge(s, arcs, graph.nodes(), from, to)
+  proof no_path_laws(s)
+
+  closure(graph, arithmetic).get(from, to)
 }
 
 // A count is infinite exactly when a loop lies on some walk between the pair.
@@ -101,6 +124,7 @@ fn use_with<A: Arithmetic>(arithmetic: A) {
   graph.add_graph(graph.map(label => arithmetic.repeat(label)))
   _ = in_two_orders(graph, arithmetic, [0], 0, 0)
   _ = whole_and_summarized(graph, arithmetic, [0], 0, 0)
+  _ = by_first_edge(graph, arithmetic, 0, 0)
 }
 
 // Runs any arithmetic that has finitely many values.
