@@ -5,9 +5,10 @@ import ./path_algebra {
 }
 import ./path_algebra { arcs_of, closure, closure_in_order, counts_have_one_form, summarize }
 import ./theory/first_edge { splits_by_first_edge, starting_with, staying }
-import ./theory/semiring { no_path_laws }
 import ./theory/kinds { Amount, Kind, Tables }
 import ./theory/loops { counts_follow_walks, has_walk, has_walk_with_loop }
+import ./theory/semiring { no_path_laws }
+import ./theory/widths { has_route_for, widths_follow_routes }
 
 // The table is the same in any order of elimination.
 fn in_two_orders<A: Arithmetic>(
@@ -86,6 +87,51 @@ pub fn count_between(graph: Graph<Int, Count>, from: Int, to: Int) -> Count? {
   }
 
   closure(graph, Counted {}).get(from, to)
+}
+
+// A capacity is at least some load exactly when a walk has at least that much on every edge. So
+// it's the greatest of any walk, and it's 0 if there's none.
+pub fn capacity_between(graph: Graph<Int, Capacity>, from: Int, to: Int, load: Int) -> Capacity? {
+  spec arcs = arcs_of(graph.edges, Widest {})
+
+  claim if graph.has_node(from) and graph.has_node(to) {
+    result is some(capacity)
+      and (capacity.limit() is none) == has_route_for(:infinity, arcs, from, to)
+      and if load > 0 {
+        ((capacity.limit() else load) >= load) == has_route_for(:exactly(load), arcs, from, to)
+      }
+  }
+
+  proof widths_follow_routes(Widest {}.semiring(), arcs, graph.nodes(), :infinity, from, to)
+  proof widths_follow_routes(Widest {}.semiring(), arcs, graph.nodes(), :exactly(load), from, to)
+
+  closure(graph, Widest {}).get(from, to)
+}
+
+// One node is reachable from another exactly when there's a walk along open edges.
+pub fn reaches(graph: Graph<Int, Bool>, from: Int, to: Int) -> Bool? {
+  spec arcs = arcs_of(graph.edges, Reachable {})
+
+  claim if graph.has_node(from) and graph.has_node(to) {
+    result == has_route_for(:infinity, arcs, from, to)
+  }
+
+  proof widths_follow_routes(Reachable {}.semiring(), arcs, graph.nodes(), :infinity, from, to)
+
+  closure(graph, Reachable {}).get(from, to)
+}
+
+// The claims about walks read a label as an `Amount`, and that's the one that its user sees.
+pub proof fn amounts_are_what_labels_show() {
+  claim every capacity: Capacity {
+    Widest {}.meaning(capacity) == match capacity.limit() {
+      some(0) => Amount.minus_infinity
+      some(amount) => Amount.exactly(amount)
+      none => Amount.infinity
+    }
+  }
+
+  claim every is_open: Bool { (Reachable {}.meaning(is_open) is :infinity) == is_open }
 }
 
 // Values that agree are `==`, so the claims above hide no difference between two answers.

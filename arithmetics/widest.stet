@@ -5,6 +5,8 @@ pub data Widest {}
 
 // No Int is as large as `no_limit`, so it can't be confused with a real amount.
 pub type Capacity { width: u64 }
+  claim @width <= Int.max_value() or @width == no_limit
+
 Capacity is Ordered
 
 const no_limit = u64.max_value()
@@ -17,11 +19,18 @@ pub NegativeCapacity is Shown {
 
 // An edge with a capacity of 0 is as good as no edge.
 pub fn Capacity.of(amount: Int) -> Capacity fails NegativeCapacity {
+  claim succeeds == (amount >= 0)
+  claim if succeeds { result.limit() == amount }
+
   Capacity { width: u64.of(amount) else fail NegativeCapacity { amount } }
 }
 
 // The capacity from a node to itself, and of an edge that never holds anything up.
-pub fn Capacity.unlimited() -> Capacity { Capacity { width: no_limit } }
+pub fn Capacity.unlimited() -> Capacity {
+  claim result.limit() is none
+
+  Capacity { width: no_limit }
+}
 
 // Returns none if the capacity is unlimited.
 pub fn Capacity.limit(self) -> Int? { Int.of(@width) }

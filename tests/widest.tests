@@ -26,5 +26,10 @@ test "an unlimited edge is wider than the largest amount" {
   expect table.get("a", "c")?.limit() == Int.max_value()
 }
 
+test "capacities compare by their amounts" (a: Width, b: Width) {
+  expect (Capacity.of(a) < Capacity.of(b)) == (a < b)
+  expect Capacity.of(a) < Capacity.unlimited()
+}
+
 expect Capacity.of(-1) fails NegativeCapacity { amount: -1 }
 expect "{Capacity.of(7)} {Capacity.unlimited()}" == "7 unlimited"

@@ -123,7 +123,7 @@ pub spec fn Kind.star(self, a: Amount) -> Amount {
   }
 }
 
-spec fn is_below(a: Amount, b: Amount) -> Bool {
+pub spec fn is_below(a: Amount, b: Amount) -> Bool {
   match (a, b) {
     (:exactly(x), :exactly(y)) => x < y
     (:infinity, _) | (_, :minus_infinity) => false
