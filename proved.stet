@@ -4,6 +4,7 @@ import ./path_algebra {
   Arithmetic, Capacity, Cheapest, Cost, Count, Counted, Graph, Reachable, Widest,
 }
 import ./path_algebra { arcs_of, closure, closure_in_order, counts_have_one_form, summarize }
+import ./theory/costs { costs_follow_routes, has_endless_saving, has_trip, is_least_cost }
 import ./theory/first_edge { splits_by_first_edge, starting_with, staying }
 import ./theory/kinds { Amount, Kind, Tables }
 import ./theory/loops { counts_follow_walks, has_walk, has_walk_with_loop }
@@ -89,6 +90,23 @@ pub fn count_between(graph: Graph<Int, Count>, from: Int, to: Int) -> Count? {
   closure(graph, Counted {}).get(from, to)
 }
 
+// A cost is the least of any walk. It's unreachable exactly when there's no walk, and unbounded
+// exactly when one can take in a negative loop, or an edge that's labeled unbounded.
+pub fn cost_between(graph: Graph<Int, Cost>, from: Int, to: Int) -> Cost? {
+  spec arcs = arcs_of(graph.edges, Cheapest {})
+
+  claim if graph.has_node(from) and graph.has_node(to) {
+    result is some(cost)
+      and (cost is :unreachable) == not has_trip(arcs, from, to)
+      and (cost is :unbounded) == has_endless_saving(arcs, from, to)
+      and if cost is :finite(least) { is_least_cost(least, arcs, from, to) }
+  }
+
+  proof costs_follow_routes(Cheapest {}.semiring(), arcs, graph.nodes(), from, to)
+
+  closure(graph, Cheapest {}).get(from, to)
+}
+
 // A capacity is at least some load exactly when a walk has at least that much on every edge. So
 // it's the greatest of any walk, and it's 0 if there's none.
 pub fn capacity_between(graph: Graph<Int, Capacity>, from: Int, to: Int, load: Int) -> Capacity? {
@@ -123,6 +141,10 @@ pub fn reaches(graph: Graph<Int, Bool>, from: Int, to: Int) -> Bool? {
 
 // The claims about walks read a label as an `Amount`, and that's the one that its user sees.
 pub proof fn amounts_are_what_labels_show() {
+  claim every amount: Int {
+    Cheapest {}.meaning(Cost.of(amount)) == Amount.exactly(amount)
+  }
+
   claim every capacity: Capacity {
     Widest {}.meaning(capacity) == match capacity.limit() {
       some(0) => Amount.minus_infinity
