@@ -1,10 +1,12 @@
 // The three promises in SPEC.md, stated of the calls that a user makes. This file has no
 // "pub module" line, so the package's users can't import it.
+import big { Nat }
 import ./path_algebra {
   Arithmetic, Capacity, Cheapest, Cost, Count, Counted, Graph, Reachable, Widest,
 }
 import ./path_algebra { arcs_of, closure, closure_in_order, counts_have_one_form, summarize }
 import ./theory/costs { costs_follow_routes, has_endless_saving, has_trip, is_least_cost }
+import ./theory/counts { counts_are_exact, walks_shorter_than }
 import ./theory/first_edge { splits_by_first_edge, starting_with, staying }
 import ./theory/kinds { Amount, Kind, Tables }
 import ./theory/loops { counts_follow_walks, has_walk, has_walk_with_loop }
@@ -90,6 +92,24 @@ pub fn count_between(graph: Graph<Int, Count>, from: Int, to: Int) -> Count? {
   closure(graph, Counted {}).get(from, to)
 }
 
+// A finite count is the number of walks. Following every edge finds them all once it goes as deep
+// as there are nodes, and going deeper finds no more.
+pub fn exact_count_between(graph: Graph<Int, Count>, from: Int, to: Int, depth: Int) -> Nat? {
+  spec arcs = arcs_of(graph.edges, Counted {})
+  spec has_finite_edges = every edge in graph.edges { not edge.label.is_infinite() }
+  spec applies = has_finite_edges and graph.has_node(from) and depth >= graph.nodes().size
+
+  claim if applies and result is some(number) {
+    number.value() == walks_shorter_than(depth, arcs, from, to)
+  }
+
+  proof if applies {
+    counts_are_exact(Counted {}.semiring(), arcs, graph.nodes(), depth, from, to)
+  }
+
+  (try closure(graph, Counted {}).get(from, to)).to_nat()
+}
+
 // A cost is the least of any walk. It's unreachable exactly when there's no walk, and unbounded
 // exactly when one can take in a negative loop, or an edge that's labeled unbounded.
 pub fn cost_between(graph: Graph<Int, Cost>, from: Int, to: Int) -> Cost? {
@@ -143,6 +163,14 @@ pub fn reaches(graph: Graph<Int, Bool>, from: Int, to: Int) -> Bool? {
 pub proof fn amounts_are_what_labels_show() {
   claim every amount: Int {
     Cheapest {}.meaning(Cost.of(amount)) == Amount.exactly(amount)
+  }
+
+  claim every number: u64 {
+    Counted {}.meaning(Count.of(number)) == Amount.exactly(number)
+  }
+
+  claim every number: Nat {
+    Counted {}.meaning(Count.of_nat(number)) == Amount.exactly(number.value())
   }
 
   claim every capacity: Capacity {

@@ -26,6 +26,8 @@ pub fn Count.is_zero(self) -> Bool { @tally is :small(0) }
 
 // Returns none if the count is infinite.
 pub fn Count.to_nat(self) -> Nat? {
+  claim (result is none) == @is_infinite()
+
   match @tally {
     :small(number) => Nat.from_u64(number)
     :large(number) => number

@@ -14,7 +14,7 @@ pub spec fn is_walk<Node: Equal>(arcs: [Arc<Node>], stops: [Node], from: Node, t
 }
 
 // An edge that counts as 0 edges can't be walked along.
-spec fn is_step<Node: Equal>(arcs: [Arc<Node>], from: Node, to: Node) -> Bool {
+pub spec fn is_step<Node: Equal>(arcs: [Arc<Node>], from: Node, to: Node) -> Bool {
   opaque
   any arc in arcs { arc.from == from and arc.to == to and is_some(arc.amount) }
 }
@@ -33,7 +33,7 @@ pub spec fn has_walk_with_loop<Node: Equal>(arcs: [Arc<Node>], from: Node, to: N
 }
 
 // Each edge stands for a finite number of edges.
-spec fn are_finite<Node: Equal>(s: Semiring, arcs: [Arc<Node>]) -> Bool {
+pub spec fn are_finite<Node: Equal>(s: Semiring, arcs: [Arc<Node>]) -> Bool {
   s.kind is :counting and every arc in arcs { arc.amount is :exactly(n) and n >= 0 }
 }
 
@@ -64,7 +64,7 @@ pub proof fn counts_follow_walks<Node: Equal>(
   }
 }
 
-proof fn is_an_example<Node: Equal>(arcs: [Arc<Node>], stops: [Node], from: Node, to: Node) {
+pub proof fn is_an_example<Node: Equal>(arcs: [Arc<Node>], stops: [Node], from: Node, to: Node) {
   require is_walk(arcs, stops, from, to)
 
   claim has_walk(arcs, from, to)
