@@ -30,5 +30,6 @@
 - A negative capacity, or a probability that's outside 0 to 1 or NaN, fails where it's made.
 - A chance is kept as a logarithm, so its `probability()` may differ in the last digits from the
   number that it was made from. One that's too small for an F64 is still `is_possible()`.
+  If even its logarithm is too low for an F64, it stays at the lowest that there is.
 - The checker adds `no_path`, `empty_path` and each value's `repeat` to the samples, and reports
   one violation for each broken law.

@@ -32,12 +32,26 @@ pub Chance is Shown {
   }
 }
 
+const least_ln = -1.7976931348623157e308  // The lowest finite F64.
+
+// Adding this to `least_ln` rounds back to it. Testing for it keeps elimination's inner loop to a
+// plain addition, since `first` is the same all along a row.
+const safe_to_add = -1e50
+
 pub Likeliest is Arithmetic {
   Value = Chance
 
   fn no_path(self) -> Chance { Chance { ln: -F64.infinity() } }
   fn empty_path(self) -> Chance { Chance { ln: 0.0 } }
-  fn extend(self, first: Chance, second: Chance) -> Chance { Chance { ln: first.ln + second.ln } }
+
+  fn extend(self, first: Chance, second: Chance) -> Chance {
+    ln = first.ln + second.ln
+    if first.ln >= safe_to_add { return Chance { ln } }
+
+    // A sum that overflowed would look like no path, so it stops at the least chance that there is.
+    has_overflowed = first.is_possible() and second.is_possible() and not ln.is_finite()
+    Chance { ln: if has_overflowed { least_ln } else { ln } }
+  }
 
   fn choose(self, one: Chance, other: Chance) -> Chance {
     Chance { ln: if other.ln > one.ln { other.ln } else { one.ln } }

@@ -1,4 +1,4 @@
-import path_algebra { Chance, Graph, Likeliest, NotAProbability, closure }
+import path_algebra { Chance, Graph, Likeliest, NotAProbability, closure, summarize }
 import ./samples { Link, graph_of, node_count }
 
 type Percent = Int where 0 <= it <= 100
@@ -30,6 +30,23 @@ test "a path that's too unlikely for an F64 is still a path" {
   expect chance.is_possible() and chance.ln.is_near(-900.0 * 10.0.ln(), 1e-9)
   expect "{chance}".starts_with("e^-2072.3")
   expect table.get(3, 0)?.is_possible() == false
+}
+
+// Each round joins two copies of the last summary end to end, which doubles the logarithm.
+test "a path that's too unlikely even for a logarithm is still a path" {
+  var chance = Chance.of(1e-300)
+  for _ in 0..1100 {
+    var graph = Graph<Int, Chance>.new()
+    graph.add_edge(0, 1, chance)
+    graph.add_edge(1, 2, chance)
+    edges = summarize(graph, Likeliest {}, [0, 2]).edges
+    expect edges.size == 1 and edges[0].label.is_possible() and edges[0].label.ln <= chance.ln
+    chance = edges[0].label
+  }
+
+  expect not Likeliest {}.extend(chance, Chance.of(0.0)).is_possible()
+  expect not Likeliest {}.extend(Chance.of(0.0), chance).is_possible()
+  expect Likeliest {}.extend(Chance.of(0.5), chance) == chance
 }
 
 test "a number that isn't a probability is refused" {
