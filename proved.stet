@@ -2,7 +2,7 @@
 // "pub module" line, so the package's users can't import it.
 import big { Nat }
 import ./path_algebra {
-  Arithmetic, Capacity, Cheapest, Cost, Count, Counted, Graph, Reachable, Widest,
+  Arithmetic, Capacity, Chance, Cheapest, Cost, Count, Counted, Graph, Likeliest, Reachable, Widest,
 }
 import ./path_algebra { arcs_of, closure, closure_in_order, counts_have_one_form, summarize }
 import ./theory/costs { costs_follow_routes, has_endless_saving, has_trip, is_least_cost }
@@ -159,6 +159,19 @@ pub fn reaches(graph: Graph<Int, Bool>, from: Int, to: Int) -> Bool? {
   closure(graph, Reachable {}).get(from, to)
 }
 
+// A chance is possible exactly when there's a walk whose edges all are, however unlikely it is.
+pub fn chance_between(graph: Graph<Int, Chance>, from: Int, to: Int) -> Chance? {
+  spec arcs = arcs_of(graph.edges, Likeliest {})
+
+  claim if graph.has_node(from) and graph.has_node(to) {
+    result is some(chance) and chance.is_possible() == has_route_for(:infinity, arcs, from, to)
+  }
+
+  proof widths_follow_routes(Likeliest {}.semiring(), arcs, graph.nodes(), :infinity, from, to)
+
+  closure(graph, Likeliest {}).get(from, to)
+}
+
 // The claims about walks read a label as an `Amount`, and that's the one that its user sees.
 pub proof fn amounts_are_what_labels_show() {
   claim every amount: Int {
@@ -182,9 +195,13 @@ pub proof fn amounts_are_what_labels_show() {
   }
 
   claim every is_open: Bool { (Reachable {}.meaning(is_open) is :infinity) == is_open }
+  claim every chance: Chance {
+    (Likeliest {}.meaning(chance) is :infinity) == chance.is_possible()
+  }
 }
 
 // Values that agree are `==`, so the claims above hide no difference between two answers.
+// Chances are the exception. They agree if both are possible, or neither is.
 pub proof fn agreeing_is_equality() {
   claim every a: Cost {
     every b: Cost { agree(Cheapest {}, a, b) == (a == b) }
@@ -209,6 +226,7 @@ pub proof fn agreeing_is_equality() {
 pub fn use_each_arithmetic(tabled: Tabled) {
   use_with(Cheapest {})
   use_with(Widest {})
+  use_with(Likeliest {})
   use_with(Counted {})
   use_with(Reachable {})
   use_with(tabled)

@@ -7,6 +7,8 @@ pub data Likeliest {}
 // A probability, kept as its logarithm. A plain product would round to 0 on a long path, which
 // would then look like no path at all.
 pub type Chance { pub readonly ln: F64 }
+  claim @ln <= 0.0
+
 Chance is Ordered
 
 pub data NotAProbability { number: F64 }
@@ -16,8 +18,12 @@ pub NotAProbability is Shown {
 }
 
 pub fn Chance.of(probability: F64) -> Chance fails NotAProbability {
+  claim succeeds == (0.0 <= probability <= 1.0)
+
   if not (0.0 <= probability <= 1.0) { fail NotAProbability { number: probability } }
-  Chance { ln: probability.ln() }
+  ln = probability.ln()
+  if not (ln <= 0.0) { panic("a number from 0 to 1 has a logarithm of at most 0") }
+  Chance { ln }
 }
 
 // This is 0 for a chance that's too small for an F64. `ln` and `is_possible` still tell.
@@ -45,6 +51,8 @@ pub Likeliest is Arithmetic {
   fn empty_path(self) -> Chance { Chance { ln: 0.0 } }
 
   fn extend(self, first: Chance, second: Chance) -> Chance {
+    proof if first.ln >= safe_to_add and second.is_possible() { sum_is_finite(first.ln, second.ln) }
+
     ln = first.ln + second.ln
     if first.ln >= safe_to_add { return Chance { ln } }
 
@@ -59,4 +67,33 @@ pub Likeliest is Arithmetic {
 
   // No probability is above 1, so a loop never helps.
   fn repeat(self, _lap: Chance) -> Chance { Chance { ln: 0.0 } }
+
+  // Rounding breaks the laws, so the proofs only follow whether a chance is possible.
+  spec fn kind(self) -> Kind { :max_min }
+
+  spec fn meaning(self, chance: Chance) -> Amount {
+    if chance.is_possible() { :infinity } else { :minus_infinity }
+  }
+}
+
+proof fn sum_is_finite(first: F64, second: F64) {
+  require safe_to_add <= first <= 0.0, least_ln <= second <= 0.0
+
+  claim first + second >= least_ln
+
+  sum_rises_with_first(safe_to_add, first, second)
+  sum_rises_with_second(least_ln, second)
+  prove safe_to_add + least_ln == least_ln
+}
+
+proof fn sum_rises_with_first(low: F64, high: F64, second: F64) {
+  require safe_to_add <= low <= high <= 0.0, least_ln <= second <= 0.0
+
+  claim low + second <= high + second
+}
+
+proof fn sum_rises_with_second(low: F64, high: F64) {
+  require least_ln <= low <= high <= 0.0
+
+  claim safe_to_add + low <= safe_to_add + high
 }
