@@ -1,25 +1,89 @@
-import path_algebra { Chance, Graph, Likeliest, NotAProbability, closure, summarize }
-import ./samples { Link, graph_of, node_count }
+import path_algebra { Chance, Graph, Likeliest, NotAProbability, Table, closure, closure_in_order }
+import path_algebra { summarize }
+import random
+import ./samples { Link, Node, graph_of, shuffled_nodes }
 
 type Percent = Int where 0 <= it <= 100
 
-test "it agrees with a search that multiplies probabilities" (links: List<Link<Percent>>) {
-  table = closure(graph_of(links).map(percent => Chance.of(F64(percent) / 100.0)), Likeliest {})
-  for from in 0..node_count {
-    var best = List.filled(node_count, 0.0)
-    best[from] = 1.0
-    for _ in 0..node_count {
-      for link in links {
-        best[link.to] = max(best[link.to], best[link.from] * F64(link.label) / 100.0)
-      }
+fn probabilities_of(links: [Link<Percent>]) -> Graph<Int, F64> {
+  graph_of(links).map(percent => F64(percent) / 100.0)
+}
+
+// Multiplies plain probabilities along the edges, until no node's can be raised.
+fn searched_probabilities(graph: Graph<Int, F64>, from: Int) -> List<F64> {
+  var best = List.filled(graph.nodes().size, 0.0)
+  best[from] = 1.0
+  loop {
+    before = copy best
+    for edge in graph.edges {
+      best[edge.to] = max(best[edge.to], best[edge.from] * edge.label)
     }
 
-    for to, expected in best {
-      chance = table.get(from, to) else panic("the graph has every node")
-      expect (chance.probability() - expected).abs() <= expected * 1e-12
-      expect chance.is_possible() == (expected > 0.0)
+    if best == before { return best }
+  }
+}
+
+fn expect_searched_chances(table: Table<Int, Chance>, graph: Graph<Int, F64>, nodes: [Int]) {
+  for from in nodes {
+    best = searched_probabilities(graph, from)
+    for to in nodes {
+      chance = table.get(from, to) else panic("the table has every node")
+      expect (chance.probability() - best[to]).abs() <= best[to] * 1e-12
+      expect chance.is_possible() == (best[to] > 0.0)
     }
   }
+}
+
+test "it agrees with a search that multiplies probabilities" (links: List<Link<Percent>>) {
+  graph = probabilities_of(links)
+  expect_searched_chances(closure(graph.map(Chance.of), Likeliest {}), graph, graph.nodes())
+}
+
+test "the order changes a chance only by rounding" (links: List<Link<Percent>>, seed: Int) {
+  graph = probabilities_of(links)
+  table = closure_in_order(graph.map(Chance.of), Likeliest {}, shuffled_nodes(seed))
+  expect_searched_chances(table, graph, graph.nodes())
+}
+
+fn expect_summary_keeps_chances(graph: Graph<Int, F64>, boundary: [Int]) {
+  summary = summarize(graph.map(Chance.of), Likeliest {}, boundary)
+  expect summary.edges.all(edge => edge.label.is_possible())
+  expect_searched_chances(closure(summary, Likeliest {}), graph, boundary)
+}
+
+test "a summary changes a chance only by rounding" (links: List<Link<Percent>>, kept: List<Node>) {
+  expect_summary_keeps_chances(probabilities_of(links), kept.map(node => Int(node)))
+}
+
+test "a graph of several batches agrees with the search, reordered or summarized" {
+  size = each(31, 32, 33, 75)
+  var graph = Graph<Int, F64>.new(), rng = random.new(size)
+  for node in 0..size { graph.add_node(node) }
+  for _ in 0..size * each(1, 3) {
+    graph.add_edge(rng.below(size), rng.below(size), F64(rng.below(11)) / 10.0)
+  }
+
+  chances = graph.map(Chance.of)
+  var order = copy graph.nodes()
+  rng.shuffle(edit order)
+  expect_searched_chances(closure(chances, Likeliest {}), graph, order)
+  expect_searched_chances(closure_in_order(chances, Likeliest {}, order), graph, order)
+  expect_summary_keeps_chances(graph, order[..10])
+}
+
+test "chances compare as their probabilities do" (a: Percent, b: Percent) {
+  expect (Chance.of(F64(a) / 100.0) < Chance.of(F64(b) / 100.0)) == (a < b)
+}
+
+test "chances that are too small for an F64 still compare" {
+  rare = Likeliest {}.extend(Chance.of(1e-300), Chance.of(1e-300))
+  rarer = Likeliest {}.extend(rare, Chance.of(0.5))
+  expect Chance.of(0.0) < rarer < rare < Chance.of(5e-324)
+}
+
+test "only a probability of 0 is impossible" {
+  expect Chance.of(each(5e-324, 1e-300, 1.0 - F64.epsilon(), 1.0)).is_possible()
+  expect Chance.of(each(0.0, -0.0)) == Likeliest {}.no_path()
 }
 
 test "a path that's too unlikely for an F64 is still a path" {
