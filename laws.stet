@@ -36,6 +36,12 @@ pub Violation<Value: Shown> is Shown {
 //
 // It also tries `no_path`, `empty_path` and the `repeat` of each, which any table may come to hold.
 pub fn check_laws<A: Arithmetic>(arithmetic: A, samples: [A.Value]) -> List<Violation<A.Value>> {
+  // For an arithmetic that the proofs know to be lawful, these two leave nothing to report.
+  claim every found in result { found.left != found.right }
+  claim every found in result {
+    arithmetic.meaning(found.left) == arithmetic.meaning(found.right)
+  }
+
   check_laws_by(arithmetic, samples, (left, right) => left == right)
 }
 
@@ -50,11 +56,29 @@ pub fn check_laws_by<A: Arithmetic>(
 }
 
 fn values_to_try<A: Arithmetic>(arithmetic: A, samples: [A.Value]) -> List<A.Value> {
+  claim every sample in samples { result.has(sample) and result.has(arithmetic.repeat(sample)) }
+  claim result.has(arithmetic.no_path()) and result.has(arithmetic.repeat(arithmetic.no_path()))
+  claim result.has(arithmetic.empty_path())
+    and result.has(arithmetic.repeat(arithmetic.empty_path()))
+
   var values = List<A.Value>()
-  for sample in samples { values.push_unique(sample) }
+  for at, sample in samples {
+    invariant every earlier in samples[..at] { values.has(earlier) }
+
+    values.push_unique(sample)
+  }
+
   values.push_unique(arithmetic.no_path())
   values.push_unique(arithmetic.empty_path())
-  for repeated in values.map(value => arithmetic.repeat(value)) { values.push_unique(repeated) }
+  spec given = values
+  repeats = values.map(value => arithmetic.repeat(value))
+  for at, repeated in repeats {
+    invariant every value in given { values.has(value) }
+    invariant every earlier in repeats[..at] { values.has(earlier) }
+
+    values.push_unique(repeated)
+  }
+
   values
 }
 
@@ -64,6 +88,11 @@ fn find_violation<A: Arithmetic>(
   values: [A.Value],
   is_same: fn(A.Value, A.Value) -> Bool,
 ) -> Violation<A.Value>? {
+  claim if result is some(found) {
+    not is_same(found.left, found.right)
+      and arithmetic.meaning(found.left) == arithmetic.meaning(found.right)
+  }
+
   // A variable that the law doesn't use needs only one value.
   for a in values {
     for b in if law.variables >= 2 { values } else { values.first_items(1) } {
@@ -87,6 +116,11 @@ fn sides<A: Arithmetic>(
   b: A.Value,
   c: A.Value,
 ) -> (A.Value, A.Value) {
+  // Each equation is one that any lawful arithmetic meets.
+  claim ops.meaning(result.0) == ops.meaning(result.1)
+
+  proof every_law(ops.semiring(), ops.meaning(a), ops.meaning(b), ops.meaning(c))
+
   match law {
     :choose_no_path => (ops.choose(ops.no_path(), a), a)
     :choose_commutes => (ops.choose(a, b), ops.choose(b, a))

@@ -6,7 +6,7 @@ pub module
 
 import big { Nat }
 import ./theory/kinds { Amount, Kind }
-import ./theory/semiring { Semiring, no_path_laws }
+import ./theory/semiring { Semiring, every_law, no_path_laws }
 import ./theory/swap { with_detour }
 import ./theory/values { Arc, any_order, direct, has_no_repeats, is_reordering, total, via }
 import ./theory/values { removal_keeps_totals }

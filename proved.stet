@@ -4,7 +4,8 @@ import big { Nat }
 import ./path_algebra {
   Arithmetic, Capacity, Chance, Cheapest, Cost, Count, Counted, Graph, Likeliest, Reachable, Widest,
 }
-import ./path_algebra { arcs_of, closure, closure_in_order, counts_have_one_form, summarize }
+import ./path_algebra { arcs_of, check_laws, closure, closure_in_order, counts_have_one_form }
+import ./path_algebra { summarize }
 import ./theory/costs { costs_follow_routes, has_endless_saving, has_trip, is_least_cost }
 import ./theory/counts { counts_are_exact, walks_shorter_than }
 import ./theory/first_edge { splits_by_first_edge, starting_with, staying }
@@ -172,6 +173,23 @@ pub fn chance_between(graph: Graph<Int, Chance>, from: Int, to: Int) -> Chance? 
   closure(graph, Likeliest {}).get(from, to)
 }
 
+// The checker never blames one of the exact arithmetics, whatever the samples.
+pub fn count_complaints(
+  costs: [Cost],
+  capacities: [Capacity],
+  counts: [Count],
+  flags: [Bool],
+) -> Int {
+  claim result == 0
+
+  proof agreeing_is_equality()
+
+  check_laws(Cheapest {}, costs).size
+    + check_laws(Widest {}, capacities).size
+    + check_laws(Counted {}, counts).size
+    + check_laws(Reachable {}, flags).size
+}
+
 // The claims about walks read a label as an `Amount`, and that's the one that its user sees.
 pub proof fn amounts_are_what_labels_show() {
   claim every amount: Int {
@@ -239,6 +257,7 @@ fn use_with<A: Arithmetic>(arithmetic: A) {
   _ = in_two_orders(graph, arithmetic, [0], 0, 0)
   _ = whole_and_summarized(graph, arithmetic, [0], 0, 0)
   _ = by_first_edge(graph, arithmetic, 0, 0)
+  _ = check_laws(arithmetic, [])
 }
 
 // Runs any arithmetic that has finitely many values.

@@ -53,6 +53,54 @@ test "a violation names its law and the samples that break it" {
   ]
 }
 
+// Counts walks, but forgets that endless ways into a dead end are no way through.
+data EndlessWins {}
+
+EndlessWins is Arithmetic {
+  Value = Count
+
+  fn no_path(self) -> Count { Count.of(0) }
+  fn empty_path(self) -> Count { Count.of(1) }
+
+  fn extend(self, first: Count, second: Count) -> Count {
+    if first.is_infinite() { first } else { Counted {}.extend(first, second) }
+  }
+
+  fn choose(self, one: Count, other: Count) -> Count { Counted {}.choose(one, other) }
+  fn repeat(self, lap: Count) -> Count { Counted {}.repeat(lap) }
+}
+
+test "a mistake with a value that only comes from repeating is found" {
+  expect check_laws(EndlessWins {}, [])
+    .map(found => "{found}")
+    .has("a·0 = 0 fails for a = infinite: the left is infinite, and the right is 0")
+}
+
+// It breaks 0·a = 0 only where a is `odd`, which shows whether that value was tried.
+data Tripwire { odd: Int }
+
+Tripwire is Arithmetic {
+  Value = Int
+
+  fn no_path(self) -> Int { 0 }
+  fn empty_path(self) -> Int { 1 }
+
+  fn extend(self, first: Int, second: Int) -> Int {
+    if first == 0 and second == @odd { -1 } else { 0 }
+  }
+
+  fn choose(self, one: Int, _other: Int) -> Int { one }
+  fn repeat(self, lap: Int) -> Int { lap + 10 }
+}
+
+test "it tries the samples, no path, the empty path and the repeat of each" {
+  tried = List.filled_by(40, odd => odd).filter(odd => {
+    check_laws(Tripwire { odd }, [5, 7]).any(found => found.law == :no_path_first)
+  })
+
+  expect tried == [0, 1, 5, 7, 10, 11, 15, 17]
+}
+
 // Any operations at all on three values.
 type Digit = Int where 0 <= it < 3
 data Arbitrary { sums: [[Digit; 3]; 3], products: [[Digit; 3]; 3], repeats: [Digit; 3] }

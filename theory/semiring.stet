@@ -125,3 +125,16 @@ pub proof fn star_of_times(s: Semiring, a: Amount, b: Amount) {
 
   laws_hold(s, a, b, b)
 }
+
+// All that `check_laws` tries.
+pub proof fn every_law(s: Semiring, a: Amount, b: Amount, c: Amount) {
+  require s.has(a)
+
+  claim s.kind.obeys_laws(a, b, c)
+  claim s.star(a) == s.plus(s.one(), s.times(a, s.star(a)))
+
+  laws_hold(s, a, b, c)
+  identities(s, a)
+  identities(s, s.times(a, s.star(a)))
+  star_of_times(s, a, s.one())
+}
