@@ -1,4 +1,4 @@
-// The three promises in SPEC.md, stated of the calls that a user makes. This file has no
+// The rules in SPEC.md and NOTES.md, stated of the calls that a user makes. This file has no
 // "pub module" line, so the package's users can't import it.
 import big { Nat }
 import ./path_algebra {
@@ -15,12 +15,12 @@ import ./theory/semiring { no_path_laws }
 import ./theory/widths { has_route_for, widths_follow_routes }
 
 // The table is the same in any order of elimination.
-fn in_two_orders<A: Arithmetic>(
-  graph: Graph<Int, A.Value>,
+fn in_two_orders<Node: Key + Copy + Owned, A: Arithmetic>(
+  graph: Graph<Node, A.Value>,
   arithmetic: A,
-  order: [Int],
-  from: Int,
-  to: Int,
+  order: [Node],
+  from: Node,
+  to: Node,
 ) -> (A.Value?, A.Value?) {
   claim if succeeds and graph.has_node(from) and graph.has_node(to) {
     agree(arithmetic, result.0, result.1)
@@ -33,12 +33,12 @@ fn in_two_orders<A: Arithmetic>(
 }
 
 // Removing interior nodes never changes the value between two boundary nodes.
-fn whole_and_summarized<A: Arithmetic>(
-  graph: Graph<Int, A.Value>,
+fn whole_and_summarized<Node: Key + Copy + Owned, A: Arithmetic>(
+  graph: Graph<Node, A.Value>,
   arithmetic: A,
-  boundary: [Int],
-  from: Int,
-  to: Int,
+  boundary: [Node],
+  from: Node,
+  to: Node,
 ) -> (A.Value?, A.Value?) {
   claim if succeeds and boundary.has(from) and boundary.has(to) {
     agree(arithmetic, result.0, result.1)
@@ -53,11 +53,11 @@ spec fn agree<A: Arithmetic>(arithmetic: A, one: A.Value?, other: A.Value?) -> B
 }
 
 // A pair's value is that of staying put, along with each first edge followed by the value onward.
-fn by_first_edge<A: Arithmetic>(
-  graph: Graph<Int, A.Value>,
+fn by_first_edge<Node: Key + Copy + Owned, A: Arithmetic>(
+  graph: Graph<Node, A.Value>,
   arithmetic: A,
-  from: Int,
-  to: Int,
+  from: Node,
+  to: Node,
 ) -> A.Value? {
   spec s = arithmetic.semiring()
   spec arcs = arcs_of(graph.edges, arithmetic)
@@ -76,7 +76,11 @@ fn by_first_edge<A: Arithmetic>(
 // A count is infinite exactly when a loop lies on some walk between the pair.
 //
 // An edge that's labeled infinite would make a count infinite with no loop, so those are left out.
-pub fn count_between(graph: Graph<Int, Count>, from: Int, to: Int) -> Count? {
+fn count_between<Node: Key + Copy + Owned>(
+  graph: Graph<Node, Count>,
+  from: Node,
+  to: Node,
+) -> Count? {
   spec arcs = arcs_of(graph.edges, Counted {})
   spec has_finite_edges = every edge in graph.edges { not edge.label.is_infinite() }
 
@@ -95,7 +99,12 @@ pub fn count_between(graph: Graph<Int, Count>, from: Int, to: Int) -> Count? {
 
 // A finite count is the number of walks. Following every edge finds them all once it goes as deep
 // as there are nodes, and going deeper finds no more.
-pub fn exact_count_between(graph: Graph<Int, Count>, from: Int, to: Int, depth: Int) -> Nat? {
+fn exact_count_between<Node: Key + Copy + Owned>(
+  graph: Graph<Node, Count>,
+  from: Node,
+  to: Node,
+  depth: Int,
+) -> Nat? {
   spec arcs = arcs_of(graph.edges, Counted {})
   spec has_finite_edges = every edge in graph.edges { not edge.label.is_infinite() }
   spec applies = has_finite_edges and graph.has_node(from) and depth >= graph.nodes().size
@@ -113,7 +122,7 @@ pub fn exact_count_between(graph: Graph<Int, Count>, from: Int, to: Int, depth: 
 
 // A cost is the least of any walk. It's unreachable exactly when there's no walk, and unbounded
 // exactly when one can take in a negative loop, or an edge that's labeled unbounded.
-pub fn cost_between(graph: Graph<Int, Cost>, from: Int, to: Int) -> Cost? {
+fn cost_between<Node: Key + Copy + Owned>(graph: Graph<Node, Cost>, from: Node, to: Node) -> Cost? {
   spec arcs = arcs_of(graph.edges, Cheapest {})
 
   claim if graph.has_node(from) and graph.has_node(to) {
@@ -130,7 +139,12 @@ pub fn cost_between(graph: Graph<Int, Cost>, from: Int, to: Int) -> Cost? {
 
 // A capacity is at least some load exactly when a walk has at least that much on every edge. So
 // it's the greatest of any walk, and it's 0 if there's none.
-pub fn capacity_between(graph: Graph<Int, Capacity>, from: Int, to: Int, load: Int) -> Capacity? {
+fn capacity_between<Node: Key + Copy + Owned>(
+  graph: Graph<Node, Capacity>,
+  from: Node,
+  to: Node,
+  load: Int,
+) -> Capacity? {
   spec arcs = arcs_of(graph.edges, Widest {})
 
   claim if graph.has_node(from) and graph.has_node(to) {
@@ -148,7 +162,7 @@ pub fn capacity_between(graph: Graph<Int, Capacity>, from: Int, to: Int, load: I
 }
 
 // One node is reachable from another exactly when there's a walk along open edges.
-pub fn reaches(graph: Graph<Int, Bool>, from: Int, to: Int) -> Bool? {
+fn reaches<Node: Key + Copy + Owned>(graph: Graph<Node, Bool>, from: Node, to: Node) -> Bool? {
   spec arcs = arcs_of(graph.edges, Reachable {})
 
   claim if graph.has_node(from) and graph.has_node(to) {
@@ -161,7 +175,11 @@ pub fn reaches(graph: Graph<Int, Bool>, from: Int, to: Int) -> Bool? {
 }
 
 // A chance is possible exactly when there's a walk whose edges all are, however unlikely it is.
-pub fn chance_between(graph: Graph<Int, Chance>, from: Int, to: Int) -> Chance? {
+fn chance_between<Node: Key + Copy + Owned>(
+  graph: Graph<Node, Chance>,
+  from: Node,
+  to: Node,
+) -> Chance? {
   spec arcs = arcs_of(graph.edges, Likeliest {})
 
   claim if graph.has_node(from) and graph.has_node(to) {
@@ -241,23 +259,33 @@ pub proof fn agreeing_is_equality() {
 }
 
 // Generic code is proved for the types that it's used with, so this uses it with each.
-pub fn use_each_arithmetic(tabled: Tabled) {
-  use_with(Cheapest {})
-  use_with(Widest {})
-  use_with(Likeliest {})
-  use_with(Counted {})
-  use_with(Reachable {})
-  use_with(tabled)
+pub fn use_int_nodes(node: Int, tabled: Tabled) { use_each_arithmetic(node, tabled) }
+
+pub fn use_text_nodes(node: Text, tabled: Tabled) { use_each_arithmetic(node, tabled) }
+
+fn use_each_arithmetic<Node: Key + Copy + Owned>(node: Node, tabled: Tabled) {
+  _ = cost_between(use_with(node, Cheapest {}), node, node)
+  _ = capacity_between(use_with(node, Widest {}), node, node, 1)
+  _ = chance_between(use_with(node, Likeliest {}), node, node)
+  _ = reaches(use_with(node, Reachable {}), node, node)
+  counts = use_with(node, Counted {})
+  _ = count_between(counts, node, node)
+  _ = exact_count_between(counts, node, node, 1)
+  _ = use_with(node, tabled)
 }
 
-fn use_with<A: Arithmetic>(arithmetic: A) {
-  var graph = Graph<Int, A.Value>.new()
-  graph.add_node(0)
+fn use_with<Node: Key + Copy + Owned, A: Arithmetic>(
+  node: Node,
+  arithmetic: A,
+) -> Graph<Node, A.Value> {
+  var graph = Graph<Node, A.Value>.new()
+  graph.add_node(node)
   graph.add_graph(graph.map(label => arithmetic.repeat(label)))
-  _ = in_two_orders(graph, arithmetic, [0], 0, 0)
-  _ = whole_and_summarized(graph, arithmetic, [0], 0, 0)
-  _ = by_first_edge(graph, arithmetic, 0, 0)
+  _ = in_two_orders(graph, arithmetic, [node], node, node)
+  _ = whole_and_summarized(graph, arithmetic, [node], node, node)
+  _ = by_first_edge(graph, arithmetic, node, node)
   _ = check_laws(arithmetic, [])
+  graph
 }
 
 // Runs any arithmetic that has finitely many values.
