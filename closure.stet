@@ -14,6 +14,8 @@ pub fn Table.nodes(self) -> [Node] { @numbering.nodes }
 // Returns the value of all the walks from one node to another. It's none only if the graph didn't
 // have one of the nodes. If there's no walk, it's the arithmetic's `no_path`.
 pub fn Table.get(self, from: Node, to: Node) -> read Value? {
+  claim (result is not none) == (@nodes().has(from) and @nodes().has(to))
+
   row = try @numbering.numbers.get(from)
   column = try @numbering.numbers.get(to)
   @rows[row][column]
@@ -43,13 +45,13 @@ pub fn closure_in_order<Node: Key + Copy + Owned, A: Arithmetic>(
   fill_table(graph, arithmetic, order)
 }
 
-// For claims: the table has the graph's value for every pair of its nodes.
+// For claims: the table has just the graph's nodes, and the graph's value for every pair of them.
 internal spec fn is_closure<Node: Key + Copy + Owned, A: Arithmetic>(
   table: Table<Node, A.Value>,
   graph: Graph<Node, A.Value>,
   arithmetic: A,
 ) -> Bool {
-  every from in graph.nodes() {
+  identical(table.nodes(), graph.nodes()) and every from in graph.nodes() {
     every to in graph.nodes() {
       table.get(from, to) is some(value)
         and arithmetic.meaning(value) == value_between(graph, arithmetic, from, to)
