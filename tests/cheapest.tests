@@ -1,4 +1,6 @@
 import path_algebra { Cheapest, Cost, Graph, closure }
+import sim
+import tasks
 import ./samples { Link, graph_of, node_count }
 
 // The least cost of the walks that have at most `steps` edges, by the node that they end at.
@@ -68,6 +70,16 @@ test "a total may be beyond an Int" {
   var graph = Graph<Int, Int>.new()
   for node in 0..4 { graph.add_edge(node, node + 1, step) }
   expect closure(graph.map(Cost.of), Cheapest {}).get(0, 4) == Cost.finite(i128(step) * 4)
+}
+
+test "a total that's beyond 128 bits panics, and doesn't wrap" {
+  step = each(i128.max_value(), i128.min_value())
+  var graph = Graph<Int, Cost>.new()
+  for node in 0..2 { graph.add_edge(node, node + 1, Cost.finite(step)) }
+  sim.allow_panics(1)
+  expect tasks.isolated(
+    () => closure(graph, Cheapest {}).get(0, 2) is not none
+  ) fails tasks.StopReport { .. }
 }
 
 // Floyd and Warshall's plain algorithm overflows here, as its costs grow sixfold with each node.

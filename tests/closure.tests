@@ -93,4 +93,6 @@ test "an order has to name each node once" {
   expect closure_in_order(graph, Cheapest {}, ["a"]) fails :left_out("b")
 }
 
+expect "{BadOrder<Text>.unknown("z")}" == "the order has z, which isn't in the graph"
+expect "{BadOrder<Text>.repeated("a")}" == "the order has a more than once"
 expect "{BadOrder<Text>.left_out("b")}" == "the order leaves out b"

@@ -53,6 +53,15 @@ test "a violation names its law and the samples that break it" {
   ]
 }
 
+test "a violation has a sample for each letter in its law" {
+  for law in Law.all {
+    expect law.variables == ["a", "b", "c"].count(name => law.equation.contains(name))
+  }
+
+  violation = Violation<Int> { law: :choose_associates, samples: [1, 2, 3], left: 4, right: 5 }
+  expect "{violation}".ends_with("fails for a = 1, b = 2, c = 3: the left is 4, and the right is 5")
+}
+
 // Counts walks, but forgets that endless ways into a dead end are no way through.
 data EndlessWins {}
 

@@ -98,8 +98,9 @@ test "a path that's too unlikely for an F64 is still a path" {
 
 // Each round joins two copies of the last summary end to end, which doubles the logarithm.
 test "a path that's too unlikely even for a logarithm is still a path" {
-  var chance = Chance.of(1e-300)
+  var chance = Chance.of(1e-300), on_the_way = List<Chance>()
   for _ in 0..1100 {
+    on_the_way.push(chance)
     var graph = Graph<Int, Chance>.new()
     graph.add_edge(0, 1, chance)
     graph.add_edge(1, 2, chance)
@@ -110,11 +111,18 @@ test "a path that's too unlikely even for a logarithm is still a path" {
 
   expect not Likeliest {}.extend(chance, Chance.of(0.0)).is_possible()
   expect not Likeliest {}.extend(Chance.of(0.0), chance).is_possible()
-  expect Likeliest {}.extend(Chance.of(0.5), chance) == chance
+  expect chance.ln == -F64.max_value()
+  for other in on_the_way {
+    expect Likeliest {}.extend(other, chance) == chance
+      and Likeliest {}.extend(chance, other) == chance
+  }
 }
 
 test "a number that isn't a probability is refused" {
   expect Chance.of(each(-0.1, 1.5, F64.nan(), F64.infinity())) fails NotAProbability { .. }
 }
+
+expect Chance.of(1.5) fails refusal
+  and "{refusal}" == "a probability has to be from 0 to 1, but one is 1.5"
 
 expect "{Chance.of(0.0)} {Chance.of(0.5)} {Chance.of(1.0)}" == "0 0.5 1"

@@ -124,3 +124,5 @@ test "a hub is left until its spokes have gone" {
   summary = summarize(graph, Cheapest {}, [7, 5000])
   expect closure(summary, Cheapest {}).get(7, 5000) == Cost.of(5007)
 }
+
+expect "{UnknownNode<Text> { node: "z" }}" == "the boundary has z, which isn't in the graph"

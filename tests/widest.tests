@@ -32,4 +32,5 @@ test "capacities compare by their amounts" (a: Width, b: Width) {
 }
 
 expect Capacity.of(-1) fails NegativeCapacity { amount: -1 }
+expect "{NegativeCapacity { amount: -1 }}" == "a capacity can't be negative, but one is -1"
 expect "{Capacity.of(7)} {Capacity.unlimited()}" == "7 unlimited"
