@@ -1,0 +1,24 @@
+// A summary has the same values whichever table a node is eliminated in, so only a test of the
+// package's insides can see a choice that would run a large graph out of memory or time.
+
+// Bypassing a leaf changes its parent's work, and the parent has to be queued again.
+test "a tree never needs a large table, whichever way its edges point" {
+  var tree = Graph<Int, Bool>.new()
+  direction = each("down", "up", "both")
+  for child in 2..1024 {
+    if direction != "up" { tree.add_edge(child / 2, child, true) }
+    if direction != "down" { tree.add_edge(child, child / 2, true) }
+  }
+
+  // A node on a two-way path has a work of 4, so a full table is quicker from 11 nodes down.
+  expect remove_sparsely(tree, Set.of([1, 1023]), Reachable {}).nodes().size <= 11
+}
+
+test "a dense graph is left for the full table" {
+  var graph = Graph<Int, Bool>.new()
+  for from in 0..40 {
+    for to in 0..40 { graph.add_edge(from, to, true) }
+  }
+
+  expect remove_sparsely(graph, Set.of([0]), Reachable {}).nodes() == graph.nodes()
+}
