@@ -14,6 +14,23 @@ test "a tree never needs a large table, whichever way its edges point" {
   expect remove_sparsely(tree, Set.of([1, 1023]), Reachable {}).nodes().size <= 11
 }
 
+// Here nothing but its tip's removal will queue the middle of a spoke again.
+test "spokes of two edges all go, whichever way they point" {
+  var wheel = Graph<Int, Bool>.new()
+  is_inward = each(true, false)
+  for spoke in 1..=100 {
+    for (inner, outer) in [(0, spoke), (spoke, -spoke)] {
+      if is_inward {
+        wheel.add_edge(outer, inner, true)
+      } else {
+        wheel.add_edge(inner, outer, true)
+      }
+    }
+  }
+
+  expect remove_sparsely(wheel, Set.of([0]), Reachable {}).nodes() == [0]
+}
+
 test "a dense graph is left for the full table" {
   var graph = Graph<Int, Bool>.new()
   for from in 0..40 {
