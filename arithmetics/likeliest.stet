@@ -81,15 +81,7 @@ proof fn sum_is_finite(first: F64, second: F64) {
 
   claim first + second >= least_ln
 
-  sum_rises_with_first(safe_to_add, first, second)
   sum_rises_with_second(least_ln, second)
-  prove safe_to_add + least_ln == least_ln
-}
-
-proof fn sum_rises_with_first(low: F64, high: F64, second: F64) {
-  require safe_to_add <= low <= high <= 0.0, least_ln <= second <= 0.0
-
-  claim low + second <= high + second
 }
 
 proof fn sum_rises_with_second(low: F64, high: F64) {

@@ -2,7 +2,7 @@
 // loop.
 import ./first_edge { is_graph, rest_from, splits_by_first_edge, starting_with }
 import ./kinds { Amount, is_below }
-import ./routes { Route, is_route, route_goes_on, routes_join }
+import ./routes { Route, is_route, routes_join }
 import ./semiring { Semiring }
 import ./values { Arc, direct, total, via }
 
@@ -83,7 +83,6 @@ pub proof fn costs_follow_routes<Node: Equal>(
 
   if from == to { is_an_example(arcs, [], from, to) }
   cost_is_explained(s, arcs, nodes, from, to)
-  prove explains(cost, arcs, from, to)
   prove every route: Route<Node> {
     if is_trip(arcs, route.steps, from, to) { is_at_most(cost, :exactly(cost_of(route.steps))) }
   } by {
@@ -185,7 +184,6 @@ proof fn saves_by_itself<Node: Equal>(arcs: [Arc<Node>], stretch: Stretch<Node>)
 
   is_an_example(arcs, [], stretch.start, stretch.start)
   is_an_example(arcs, [], stretch.end, stretch.end)
-  prove is_saving_on_the_way(arcs, stretch, stretch.start, stretch.end)
 }
 
 proof fn laps_are_explained<Node: Equal>(s: Semiring, arcs: [Arc<Node>], lap: Amount, node: Node) {
@@ -194,6 +192,8 @@ proof fn laps_are_explained<Node: Equal>(s: Semiring, arcs: [Arc<Node>], lap: Am
   claim explains(s.star(lap), arcs, node, node)
 
   is_an_example(arcs, [], node, node)
+
+  // This is where a negative loop makes a cost unbounded.
   prove every route: Route<Node> {
     if is_trip(arcs, route.steps, node, node) and cost_of(route.steps) < 0 {
       has_endless_saving(arcs, node, node)
@@ -252,7 +252,6 @@ proof fn trips_join<Node: Equal>(
     }
   } by {
     routes_join(arcs, first.steps, second.steps, from, node, to)
-    is_an_example(arcs, first.steps + second.steps, from, to)
   }
 }
 
@@ -278,10 +277,8 @@ proof fn trip_is_no_cheaper<Node: Equal>(
   )
 
   if steps.first() is some(step) {
-    route_goes_on(arcs, steps, from, node)
     trip_is_no_cheaper(s, arcs, nodes, steps[1..], step.to, node, to)
     edge_is_no_cheaper(s, arcs, nodes, step, to)
-    prove cost_of(steps) == finite_part(step.amount) + cost_of(steps[1..])
   }
 }
 

@@ -83,7 +83,6 @@ proof fn rest_is_counted<Node: Equal>(
         == Amount.exactly(walks_shorter_than(length - 1, arcs, arc.to, to))
     }
   } by {
-    prove is_step(arcs, here, arc.to)
     rest_is_counted(s, arcs, nodes, stops + [arc.to], length - 1, from, arc.to, to)
   }
 

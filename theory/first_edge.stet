@@ -62,7 +62,6 @@ pub proof fn splits_by_first_edge<Node: Equal>(
     splits_by_first_edge(s, arcs, earlier, from, to)
     splits_by_first_edge(s, arcs, earlier, from, node)
     starts_gain_detours(s, arcs, arcs, earlier, node, from, to)
-    prove identical(earlier + [node], order)
   } else {
     starts_are_direct(s, arcs, arcs, order, from, to)
   }
@@ -158,6 +157,8 @@ proof fn detours_add_up(
   distributes_left(s, e, c, s.times(d, x))
   times_associates(s, e, d, x)
   distributes_right(s, b, s.times(e, d), x)
+
+  // What's left is to swap the middle two terms of (a + bx) + (ec + edx).
   plus_associates(s, a, bx, s.plus(ec, edx))
   plus_associates(s, bx, ec, edx)
   plus_commutes(s, bx, ec)

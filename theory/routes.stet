@@ -29,15 +29,3 @@ pub proof fn routes_join<Node: Equal>(
 
   claim is_route(arcs, first + second, from, to)
 }
-
-pub proof fn route_goes_on<Node: Equal>(
-  arcs: [Arc<Node>],
-  steps: [Arc<Node>],
-  from: Node,
-  to: Node,
-) {
-  require is_route(arcs, steps, from, to), steps.size > 0
-
-  claim arcs.has(steps[0]) and steps[0].from == from
-  claim is_route(arcs, steps[1..], steps[0].to, to)
-}

@@ -75,10 +75,7 @@ pub proof fn any_order<Node: Equal>(
 
   claim via(s, arcs, one, from, to) == via(s, arcs, other, from, to)
 
-  if one.size == 0 {
-    if other.size > 0 { prove one.has(other[0]) }
-    return
-  }
+  if one.size == 0 { return }
 
   node = one[one.size - 1]
   earlier = one[..one.size - 1]

@@ -1,7 +1,7 @@
 // A capacity is at least some load exactly when a walk can carry that load on every edge.
 import ./first_edge { is_graph, rest_from, splits_by_first_edge, starting_with }
 import ./kinds { Amount, is_below }
-import ./routes { Route, is_route, route_goes_on, routes_join }
+import ./routes { Route, is_route, routes_join }
 import ./semiring { Semiring }
 import ./values { Arc, direct, total, via }
 
@@ -39,6 +39,7 @@ pub proof fn widths_follow_routes<Node: Equal>(
 
   claim carries(total(s, arcs, nodes, from, to), load) == has_route_for(load, arcs, from, to)
 
+  // Staying put carries any load.
   if from == to { is_an_example(load, arcs, [], from, to) }
   width_has_a_route(s, arcs, nodes, load, from, to)
   prove every route: Route<Node> {
@@ -134,7 +135,6 @@ proof fn loads_go_on<Node: Equal>(
     }
   } by {
     routes_join(arcs, first.steps, second.steps, from, node, to)
-    is_an_example(load, arcs, first.steps + second.steps, from, to)
   }
 }
 
@@ -154,7 +154,6 @@ proof fn route_is_no_wider<Node: Equal>(
   claim carries(total(s, arcs, nodes, from, to), load)
 
   if steps.first() is some(step) {
-    route_goes_on(arcs, steps, from, to)
     route_is_no_wider(s, arcs, nodes, load, steps[1..], step.to, to)
     splits_by_first_edge(s, arcs, nodes, from, to)
     start_is_no_wider(s, arcs, arcs, nodes, load, step, to)
