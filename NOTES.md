@@ -7,6 +7,10 @@
   around a loop. So every value is over all walks.
 - **What is a summary?** Taken as a smaller graph on the boundary nodes, and not a table, so that
   summaries of neighboring regions can be joined and summarized again.
+- **Is 128 bits enough for a cost?** Taken as yes, and a sum beyond that panics. So with labels near
+  2^127, one order can panic where another gives the table, which falls short of rule 2. Costs with
+  no limit would need a new case in the public `Cost`, and made `Cheapest` two to three times as slow
+  on ordinary graphs when they were tried.
 
 ## Rules that must always hold
 1. The value for a pair takes in every walk between them once, with its edges in order, and nothing

@@ -6,7 +6,9 @@ pub data Cheapest {}
 // A cost is `unbounded` if a walk can take in a loop that costs less than nothing.
 //
 // Edges cost an Int, but totals are wider. A finite total is the cost of a path that uses no edge
-// twice, so it can't overflow, whichever order the nodes are eliminated in.
+// twice, so labels from `Cost.of` can't overflow, whichever order the nodes are eliminated in.
+// Wider labels can, whether they're written as `:finite(n)` or come from summaries of summaries.
+// Any sum that's beyond 128 bits then panics, even if its path isn't the cheapest.
 pub type Cost = unreachable | finite(i128) | unbounded
 
 pub fn Cost.of(amount: Int) -> Cost { :finite(amount) }

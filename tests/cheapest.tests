@@ -1,4 +1,4 @@
-import path_algebra { Cheapest, Cost, Graph, closure }
+import path_algebra { Cheapest, Cost, Graph, closure, closure_in_order, summarize }
 import sim
 import tasks
 import ./samples { Link, graph_of, node_count }
@@ -80,6 +80,39 @@ test "a total that's beyond 128 bits panics, and doesn't wrap" {
   expect tasks.isolated(
     () => closure(graph, Cheapest {}).get(0, 2) is not none
   ) fails tasks.StopReport { .. }
+}
+
+// Returns the cost of two copies of a summary that are joined end to end.
+fn doubled(cost: Cost) -> Cost {
+  var graph = Graph<Int, Cost>.new()
+  for node in 0..2 { graph.add_edge(node, node + 1, cost) }
+  summarize(graph, Cheapest {}, [0, 2]).edges[0].label
+}
+
+test "summaries are exact for a path of 2^64 edges, and can panic beyond that" {
+  step = each(Int.max_value(), Int.min_value())
+  var cost = Cost.of(step)
+  for _ in 0..64 { cost = doubled(cost) }
+  expect cost == Cost.finite(step * (i128(u64.max_value()) + 1))
+
+  sim.allow_panics(1)
+  expect tasks.isolated(() => doubled(cost)) fails tasks.StopReport { .. }
+}
+
+// NOTES.md asks the owner whether this should stay so.
+test "a path that's beyond 128 bits panics unless a cheaper one is found first" {
+  var graph = Graph<Text, Cost>.new()
+  graph.add_edge("start", "gate", Cost.finite(i128.max_value()))
+  graph.add_edge("start", "lane", Cost.of(1))
+  graph.add_edge("lane", "gate", Cost.of(1))
+  graph.add_edge("gate", "end", Cost.of(1))
+  table = closure_in_order(graph, Cheapest {}, ["lane", "gate", "start", "end"])
+  expect table.get("start", "end") == Cost.of(3)
+
+  sim.allow_panics(1)
+  expect tasks.isolated(() => closure_in_order(graph, Cheapest {}, [
+    "gate", "lane", "start", "end",
+  ])) fails tasks.StopReport { .. }
 }
 
 // Floyd and Warshall's plain algorithm overflows here, as its costs grow sixfold with each node.
