@@ -40,6 +40,9 @@ pub fn closure_in_order<Node: Key + Copy + Owned, A: Arithmetic>(
 ) -> Table<Node, A.Value> fails BadOrder<Node> {
   claim succeeds == is_reordering(order, graph.nodes())
   claim if succeeds { is_closure(result, graph, arithmetic) }
+  claim if fails :unknown(node) { order.has(node) and not graph.has_node(node) }
+  claim if fails :repeated(node) { order.count(other => other == node) > 1 }
+  claim if fails :left_out(node) { graph.has_node(node) and not order.has(node) }
 
   graph.numbering.check_order(order)
   fill_table(graph, arithmetic, order)

@@ -22,6 +22,7 @@ pub fn summarize<Node: Key + Copy + Owned, A: Arithmetic>(
   boundary: [Node],
 ) -> Graph<Node, A.Value> fails UnknownNode<Node> {
   claim succeeds == every node in boundary { graph.has_node(node) }
+  claim if fails UnknownNode { node } { boundary.has(node) and not graph.has_node(node) }
   claim if succeeds {
     every node: Node { result.has_node(node) == boundary.has(node) }
   }

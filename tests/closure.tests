@@ -93,6 +93,14 @@ test "an order has to name each node once" {
   expect closure_in_order(graph, Cheapest {}, ["a"]) fails :left_out("b")
 }
 
+test "a refusal names the node that's at fault, wherever it comes" {
+  var graph = Graph<Text, Cost>.new()
+  for node in ["a", "b", "c"] { graph.add_node(node) }
+  expect closure_in_order(graph, Cheapest {}, ["a", "z", "b", "c"]) fails :unknown("z")
+  expect closure_in_order(graph, Cheapest {}, ["a", "b", "b", "c"]) fails :repeated("b")
+  expect closure_in_order(graph, Cheapest {}, ["c", "a"]) fails :left_out("b")
+}
+
 expect "{BadOrder<Text>.unknown("z")}" == "the order has z, which isn't in the graph"
 expect "{BadOrder<Text>.repeated("a")}" == "the order has a more than once"
 expect "{BadOrder<Text>.left_out("b")}" == "the order leaves out b"

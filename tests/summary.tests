@@ -110,6 +110,7 @@ test "a boundary node has to be in the graph" {
   var graph = Graph<Text, Cost>.new()
   graph.add_node("a")
   expect summarize(graph, Cheapest {}, ["a", "z"]) fails UnknownNode { node: "z" }
+  expect summarize(graph, Cheapest {}, ["a", "z", "a"]) fails UnknownNode { node: "z" }
   expect summarize(graph, Cheapest {}, []).nodes().is_empty()
 }
 
