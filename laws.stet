@@ -36,6 +36,19 @@ pub Violation<Value: Shown> is Shown {
 //
 // It also tries `no_path`, `empty_path` and the `repeat` of each, which any table may come to hold.
 pub fn check_laws<A: Arithmetic>(arithmetic: A, samples: [A.Value]) -> List<Violation<A.Value>> {
+  spec tried = values_to_try(arithmetic, samples)
+
+  // Each law is reported, or else holds for every combination of the values.
+  claim every law: Law {
+    result.any(found => found.law == law) or every a in tried {
+      every b in range_of(2, law, tried) {
+        every c in range_of(3, law, tried) {
+          sides(law, arithmetic, a, b, c).0 == sides(law, arithmetic, a, b, c).1
+        }
+      }
+    }
+  }
+
   // For an arithmetic that the proofs know to be lawful, these two leave nothing to report.
   claim every found in result { found.left != found.right }
   claim every found in result {
@@ -46,13 +59,31 @@ pub fn check_laws<A: Arithmetic>(arithmetic: A, samples: [A.Value]) -> List<Viol
 }
 
 // The same for an arithmetic that rounds. `is_same` says whether two results are close enough.
+// It's given an equation's left side first.
 pub fn check_laws_by<A: Arithmetic>(
   arithmetic: A,
   samples: [A.Value],
   is_same: fn(A.Value, A.Value) -> Bool,
 ) -> List<Violation<A.Value>> {
+  spec tried = values_to_try(arithmetic, samples)
+
+  claim every law: Law {
+    result.any(found => found.law == law) or every a in tried {
+      every b in range_of(2, law, tried) {
+        every c in range_of(3, law, tried) {
+          is_same(sides(law, arithmetic, a, b, c).0, sides(law, arithmetic, a, b, c).1)
+        }
+      }
+    }
+  }
+
   values = values_to_try(arithmetic, samples)
   Law.all.filter_map(law => find_violation(law, arithmetic, values, is_same))
+}
+
+// For claims: the values of a law's nth variable. Any one will do if it doesn't have that many.
+spec fn range_of<Value>(nth: Int, law: Law, values: [Value]) -> [Value] {
+  if nth > law.variables and values.size > 0 { values[..1] } else { values }
 }
 
 fn values_to_try<A: Arithmetic>(arithmetic: A, samples: [A.Value]) -> List<A.Value> {
@@ -88,15 +119,45 @@ fn find_violation<A: Arithmetic>(
   values: [A.Value],
   is_same: fn(A.Value, A.Value) -> Bool,
 ) -> Violation<A.Value>? {
+  claim result is not none or every a in values {
+    every b in range_of(2, law, values) {
+      every c in range_of(3, law, values) {
+        is_same(sides(law, arithmetic, a, b, c).0, sides(law, arithmetic, a, b, c).1)
+      }
+    }
+  }
+
   claim if result is some(found) {
-    not is_same(found.left, found.right)
+    found.law == law
+      and not is_same(found.left, found.right)
       and arithmetic.meaning(found.left) == arithmetic.meaning(found.right)
   }
 
   // A variable that the law doesn't use needs only one value.
-  for a in values {
-    for b in if law.variables >= 2 { values } else { values.first_items(1) } {
-      for c in if law.variables >= 3 { values } else { values.first_items(1) } {
+  seconds = if law.variables >= 2 { values } else { values.first_items(1) }
+  thirds = if law.variables >= 3 { values } else { values.first_items(1) }
+  prove identical(seconds, range_of(2, law, values)) and identical(thirds, range_of(3, law, values))
+  for i, a in values {
+    invariant every x in values[..i] {
+      every y in seconds {
+        every z in thirds {
+          is_same(sides(law, arithmetic, x, y, z).0, sides(law, arithmetic, x, y, z).1)
+        }
+      }
+    }
+
+    for j, b in seconds {
+      invariant every y in seconds[..j] {
+        every z in thirds {
+          is_same(sides(law, arithmetic, a, y, z).0, sides(law, arithmetic, a, y, z).1)
+        }
+      }
+
+      for k, c in thirds {
+        invariant every z in thirds[..k] {
+          is_same(sides(law, arithmetic, a, b, z).0, sides(law, arithmetic, a, b, z).1)
+        }
+
         (left, right) = sides(law, arithmetic, a, b, c)
         if not is_same(left, right) {
           return Violation { law, samples: copy [a, b, c].first_items(law.variables), left, right }

@@ -202,10 +202,22 @@ pub fn count_complaints(
 
   proof agreeing_is_equality()
 
-  check_laws(Cheapest {}, costs).size
-    + check_laws(Widest {}, capacities).size
-    + check_laws(Counted {}, counts).size
-    + check_laws(Reachable {}, flags).size
+  complaints_about(Cheapest {}, costs)
+    + complaints_about(Widest {}, capacities)
+    + complaints_about(Counted {}, counts)
+    + complaints_about(Reachable {}, flags)
+}
+
+fn complaints_about<A: Arithmetic>(arithmetic: A, samples: [A.Value]) -> Int {
+  proved require every a: A.Value {
+    every b: A.Value { agree(arithmetic, a, b) == (a == b) }
+  }
+
+  claim result == 0
+
+  found = check_laws(arithmetic, samples)
+  prove found.size == 0 or agree(arithmetic, found[0].left, found[0].right)
+  found.size
 }
 
 // The claims about walks read a label as an `Amount`, and that's the one that its user sees.

@@ -110,6 +110,19 @@ test "it tries the samples, no path, the empty path and the repeat of each" {
   expect tried == [0, 1, 5, 7, 10, 11, 15, 17]
 }
 
+test "no sample is left out of a long list" {
+  samples = List.filled_by(12, at => (at + 1) * 100)
+  odd = samples[each(0..samples.size)]
+  found = check_laws(Tripwire { odd }, samples)
+  expect found.any(violation => violation.law == :no_path_first and violation.samples == [odd])
+}
+
+test "a test of sameness is given the left side first" {
+  found = check_laws_by(Tripwire { odd: 5 }, [5], (left, right) => (left, right) != (-1, 0))
+  expect found.any(violation => violation.law == :no_path_first)
+  expect found.all(violation => (violation.left, violation.right) == (-1, 0))
+}
+
 // Any operations at all on three values.
 type Digit = Int where 0 <= it < 3
 data Arbitrary { sums: [[Digit; 3]; 3], products: [[Digit; 3]; 3], repeats: [Digit; 3] }
