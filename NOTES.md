@@ -18,7 +18,7 @@
 2. With lawful, exact operations, the table is the same in any elimination order.
 3. Removing interior nodes never changes the value between two boundary nodes.
 4. A count is infinite exactly when a loop lies on some walk between the pair. A count that is only
-   very large is exact.
+   very large is exact. An edge that's labeled infinite counts as a loop.
 5. A cost never wraps or saturates, and a path that exists is never reported as missing because its
    value is extreme.
 6. The checker never blames a lawful arithmetic, and each complaint comes with samples that show it.

@@ -10,7 +10,7 @@ import ./theory/costs { costs_follow_routes, has_endless_saving, has_trip, is_le
 import ./theory/counts { counts_are_exact, walks_shorter_than }
 import ./theory/first_edge { splits_by_first_edge, starting_with, staying }
 import ./theory/kinds { Amount, Kind, Tables }
-import ./theory/loops { counts_follow_walks, has_walk, has_walk_with_loop }
+import ./theory/loops { counts_follow_walks, has_walk, has_endless_walk }
 import ./theory/semiring { no_path_laws }
 import ./theory/widths { has_route_for, widths_follow_routes }
 
@@ -75,24 +75,21 @@ fn by_first_edge<Node: Key + Copy + Owned, A: Arithmetic>(
 
 // A count is infinite exactly when a loop lies on some walk between the pair.
 //
-// An edge that's labeled infinite would make a count infinite with no loop, so those are left out.
+// An edge that's labeled infinite counts as a loop, which is what it stands for in a summary.
 fn count_between<Node: Key + Copy + Owned>(
   graph: Graph<Node, Count>,
   from: Node,
   to: Node,
 ) -> Count? {
   spec arcs = arcs_of(graph.edges, Counted {})
-  spec has_finite_edges = every edge in graph.edges { not edge.label.is_infinite() }
 
-  claim if has_finite_edges and graph.has_node(from) and graph.has_node(to) {
+  claim if graph.has_node(from) and graph.has_node(to) {
     result is some(count)
-      and count.is_infinite() == has_walk_with_loop(arcs, from, to)
+      and count.is_infinite() == has_endless_walk(arcs, from, to)
       and count.is_zero() == not has_walk(arcs, from, to)
   }
 
-  proof if has_finite_edges {
-    counts_follow_walks(Counted {}.semiring(), arcs, graph.nodes(), from, to)
-  }
+  proof counts_follow_walks(Counted {}.semiring(), arcs, graph.nodes(), from, to)
 
   closure(graph, Counted {}).get(from, to)
 }
@@ -106,8 +103,7 @@ fn exact_count_between<Node: Key + Copy + Owned>(
   depth: Int,
 ) -> Nat? {
   spec arcs = arcs_of(graph.edges, Counted {})
-  spec has_finite_edges = every edge in graph.edges { not edge.label.is_infinite() }
-  spec applies = has_finite_edges and graph.has_node(from) and depth >= graph.nodes().size
+  spec applies = graph.has_node(from) and depth >= graph.nodes().size
 
   claim if applies and result is some(number) {
     number.value() == walks_shorter_than(depth, arcs, from, to)

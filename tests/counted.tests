@@ -1,6 +1,6 @@
 import big { Nat }
 import path_algebra { Count, Counted, Graph, closure }
-import ./samples { Link, graph_of, node_count, reached_from }
+import ./samples { Link, Node, graph_of, node_count, reached_from }
 
 // Whether an edge that closes a loop can be reached from `from`, and leads on to `to`.
 fn has_loop_between(from: Int, to: Int, links: [Link<u64>]) -> Bool {
@@ -58,6 +58,20 @@ test "a loop that's off the way doesn't make a count infinite" {
   expect table.get("a", "b") == Count.of(2) and table.get("a", "a") == Count.of(1)
   expect table.get("a", "trap") == Count.infinite() and table.get("spring", "b") == Count.infinite()
   expect table.get("trap", "b") == Count.of(0)
+}
+
+test "an infinite edge counts as a way through a loop" (links: List<Link<u64>>, a: Node, b: Node) {
+  var labeled = graph_of(links.filter(link => link.from < link.to)).map(Count.of)
+  var looping = copy labeled
+  labeled.add_edge(a, b, Count.infinite())
+  looping.add_edge(a, -1, Count.of(1))
+  looping.add_edge(-1, -1, Count.of(1))
+  looping.add_edge(-1, b, Count.of(1))
+  table = closure(labeled, Counted {})
+  expected = closure(looping, Counted {})
+  for from in 0..node_count {
+    for to in 0..node_count { expect table.get(from, to) == expected.get(from, to) }
+  }
 }
 
 test "a count far beyond 64 bits is exact" {

@@ -1,8 +1,8 @@
 // A finite count is the number of walks.
 import ./first_edge { is_graph, splits_by_first_edge, starting_with }
 import ./kinds { Amount }
-import ./loops { Walk, are_finite, counts_follow_walks, has_walk_with_loop, is_an_example }
-import ./loops { is_step, is_walk }
+import ./loops { Walk, are_counts, counts_follow_walks, has_endless_walk, is_an_example }
+import ./loops { is_endless, is_step, is_walk, joining_stays_endless }
 import ./semiring { Semiring }
 import ./values { Arc, has_no_repeats, total }
 
@@ -26,6 +26,7 @@ pub spec fn walks_shorter_than<Node: Equal>(
   })
 }
 
+// An infinite edge is left out, since no walk takes one if the count is finite.
 spec fn edges_in<Node: Equal>(arc: Arc<Node>) -> Int {
   if arc.amount is :exactly(n) { n } else { 0 }
 }
@@ -39,7 +40,7 @@ pub proof fn counts_are_exact<Node: Equal>(
   from: Node,
   to: Node,
 ) {
-  require are_finite(s, arcs), is_graph(arcs, nodes), nodes.has(from), length >= nodes.size
+  require are_counts(s, arcs), is_graph(arcs, nodes), nodes.has(from), length >= nodes.size
 
   claim if total(s, arcs, nodes, from, to) is :exactly(count) {
     count == walks_shorter_than(length, arcs, from, to)
@@ -62,7 +63,7 @@ proof fn rest_is_counted<Node: Equal>(
   here: Node,
   to: Node,
 ) {
-  require are_finite(s, arcs), is_graph(arcs, nodes), not has_walk_with_loop(arcs, from, to)
+  require are_counts(s, arcs), is_graph(arcs, nodes), not has_endless_walk(arcs, from, to)
   require is_walk(arcs, stops, from, here), every stop in stops { nodes.has(stop) }
   require length >= 0, stops.size + length > nodes.size
   decreases length
@@ -72,7 +73,7 @@ proof fn rest_is_counted<Node: Equal>(
 
   if length == 0 {
     long_walk_has_a_loop(stops, nodes)
-    loop_leads_nowhere(arcs, stops, from, here, to)
+    endless_walk_leads_nowhere(arcs, stops, from, here, to)
     counts_follow_walks(s, arcs, nodes, here, to)
     return
   }
@@ -84,6 +85,17 @@ proof fn rest_is_counted<Node: Equal>(
     }
   } by {
     rest_is_counted(s, arcs, nodes, stops + [arc.to], length - 1, from, arc.to, to)
+  }
+
+  prove every arc in arcs {
+    if arc.from == here and arc.amount is :infinity {
+      total(s, arcs, nodes, arc.to, to) is :exactly(0)
+    }
+  } by {
+    onward = stops + [arc.to]
+    prove onward[stops.size - 1] == here and onward[stops.size] == arc.to
+    endless_walk_leads_nowhere(arcs, onward, from, arc.to, to)
+    counts_follow_walks(s, arcs, nodes, arc.to, to)
   }
 
   splits_by_first_edge(s, arcs, nodes, here, to)
@@ -99,11 +111,17 @@ proof fn starts_are_counted<Node: Equal>(
   from: Node,
   to: Node,
 ) {
-  require are_finite(s, firsts), every arc in firsts { nodes.has(arc.to) }
+  require are_counts(s, firsts), every arc in firsts { nodes.has(arc.to) }
   require every arc in firsts {
     if arc.from == from and edges_in(arc) > 0 {
       total(s, arcs, nodes, arc.to, to)
         == Amount.exactly(walks_shorter_than(length, arcs, arc.to, to))
+    }
+  }
+
+  require every arc in firsts {
+    if arc.from == from and arc.amount is :infinity {
+      total(s, arcs, nodes, arc.to, to) is :exactly(0)
     }
   }
 
@@ -131,18 +149,19 @@ proof fn long_walk_has_a_loop<Node: Equal>(stops: [Node], nodes: [Node]) {
   }
 }
 
-proof fn loop_leads_nowhere<Node: Equal>(
+proof fn endless_walk_leads_nowhere<Node: Equal>(
   arcs: [Arc<Node>],
   stops: [Node],
   from: Node,
   here: Node,
   to: Node,
 ) {
-  require is_walk(arcs, stops, from, here), not has_no_repeats(stops)
-  require not has_walk_with_loop(arcs, from, to)
+  require is_walk(arcs, stops, from, here), is_endless(arcs, stops)
+  require not has_endless_walk(arcs, from, to)
 
   claim every walk: Walk<Node> { not is_walk(arcs, walk.stops, here, to) } by {
     if is_walk(arcs, walk.stops, here, to) {
+      joining_stays_endless(arcs, stops, walk.stops)
       is_an_example(arcs, stops + walk.stops[1..], from, to)
     }
   }

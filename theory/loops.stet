@@ -1,4 +1,5 @@
 // A count is infinite exactly when a loop lies on some walk, and 0 exactly when there's no walk.
+// An edge that's labeled infinite counts as a loop, which is what it stands for in a summary.
 import ./kinds { Amount }
 import ./semiring { Semiring }
 import ./values { Arc, can_go_last, direct, has_no_repeats, total, via }
@@ -25,16 +26,30 @@ pub spec fn has_walk<Node: Equal>(arcs: [Arc<Node>], from: Node, to: Node) -> Bo
   any walk: Walk<Node> { is_walk(arcs, walk.stops, from, to) }
 }
 
-// A loop lies on a walk if the walk visits some node twice.
-pub spec fn has_walk_with_loop<Node: Equal>(arcs: [Arc<Node>], from: Node, to: Node) -> Bool {
-  any walk: Walk<Node> {
-    is_walk(arcs, walk.stops, from, to) and not has_no_repeats(walk.stops)
+spec fn is_infinite_step<Node: Equal>(arcs: [Arc<Node>], from: Node, to: Node) -> Bool {
+  opaque
+  any arc in arcs {
+    arc.from == from and arc.to == to and arc.amount is :infinity
   }
 }
 
-// Each edge stands for a finite number of edges.
-pub spec fn are_finite<Node: Equal>(s: Semiring, arcs: [Arc<Node>]) -> Bool {
-  s.kind is :counting and every arc in arcs { arc.amount is :exactly(n) and n >= 0 }
+// Whether a walk visits some node twice, or takes an edge that's labeled infinite.
+pub spec fn is_endless<Node: Equal>(arcs: [Arc<Node>], stops: [Node]) -> Bool {
+  not has_no_repeats(stops)
+    or any i in 1..stops.size { is_infinite_step(arcs, stops[i - 1], stops[i]) }
+}
+
+pub spec fn has_endless_walk<Node: Equal>(arcs: [Arc<Node>], from: Node, to: Node) -> Bool {
+  any walk: Walk<Node> {
+    is_walk(arcs, walk.stops, from, to) and is_endless(arcs, walk.stops)
+  }
+}
+
+// Each edge stands for some number of edges, which may be infinite.
+pub spec fn are_counts<Node: Equal>(s: Semiring, arcs: [Arc<Node>]) -> Bool {
+  s.kind is :counting and every arc in arcs {
+    arc.amount is :infinity or (arc.amount is :exactly(n) and n >= 0)
+  }
 }
 
 pub proof fn counts_follow_walks<Node: Equal>(
@@ -44,9 +59,9 @@ pub proof fn counts_follow_walks<Node: Equal>(
   from: Node,
   to: Node,
 ) {
-  require are_finite(s, arcs), every arc in arcs { nodes.has(arc.from) and nodes.has(arc.to) }
+  require are_counts(s, arcs), every arc in arcs { nodes.has(arc.from) and nodes.has(arc.to) }
 
-  claim (total(s, arcs, nodes, from, to) is :infinity) == has_walk_with_loop(arcs, from, to)
+  claim (total(s, arcs, nodes, from, to) is :infinity) == has_endless_walk(arcs, from, to)
   claim is_some(total(s, arcs, nodes, from, to)) == has_walk(arcs, from, to)
 
   moving = via(s, arcs, nodes, from, to)
@@ -57,7 +72,7 @@ pub proof fn counts_follow_walks<Node: Equal>(
 
   prove every walk: Walk<Node> {
     if is_walk(arcs, walk.stops, from, to) {
-      is_some(count) and (has_no_repeats(walk.stops) or moving is :infinity)
+      is_some(count) and (not is_endless(arcs, walk.stops) or moving is :infinity)
     }
   } by {
     walk_is_counted(s, arcs, nodes, walk.stops, from, to)
@@ -68,7 +83,7 @@ pub proof fn is_an_example<Node: Equal>(arcs: [Arc<Node>], stops: [Node], from: 
   require is_walk(arcs, stops, from, to)
 
   claim has_walk(arcs, from, to)
-  claim has_no_repeats(stops) or has_walk_with_loop(arcs, from, to)
+  claim if is_endless(arcs, stops) { has_endless_walk(arcs, from, to) }
 }
 
 proof fn count_after<Node: Equal>(
@@ -95,16 +110,16 @@ proof fn count_after<Node: Equal>(
 }
 
 proof fn direct_count<Node: Equal>(s: Semiring, arcs: [Arc<Node>], from: Node, to: Node) {
-  require are_finite(s, arcs)
+  require are_counts(s, arcs)
   decreases arcs.size
 
-  claim direct(s, arcs, from, to) is :exactly(n) and n >= 0
+  claim (direct(s, arcs, from, to) is :infinity) == is_infinite_step(arcs, from, to)
   claim is_some(direct(s, arcs, from, to)) == is_step(arcs, from, to)
 
   if arcs.size > 0 { direct_count(s, arcs[..arcs.size - 1], from, to) }
 }
 
-// From a count to a walk. This is one that `via` counts, and it has a loop if it can.
+// From a count to a walk. This is one that `via` counts, and it's endless if it can be.
 spec fn example<Node: Equal>(
   s: Semiring,
   arcs: [Arc<Node>],
@@ -133,6 +148,18 @@ spec fn joined<Node: Equal>(first: [Node], second: [Node]) -> [Node] {
   first + second[1..]
 }
 
+pub proof fn joining_stays_endless<Node: Equal>(arcs: [Arc<Node>], first: [Node], second: [Node]) {
+  require first.size > 0, second.size > 0, first[first.size - 1] == second[0]
+
+  claim if is_endless(arcs, first) or is_endless(arcs, second) {
+    is_endless(arcs, joined(first, second))
+  }
+
+  whole = joined(first, second)
+  prove every i in 0..first.size { whole[i] == first[i] }
+  prove every i in 0..second.size { whole[first.size - 1 + i] == second[i] }
+}
+
 proof fn example_is_a_walk<Node: Equal>(
   s: Semiring,
   arcs: [Arc<Node>],
@@ -143,11 +170,11 @@ proof fn example_is_a_walk<Node: Equal>(
   spec stops = example(s, arcs, order, from, to)
   spec count = via(s, arcs, order, from, to)
 
-  require are_finite(s, arcs)
+  require are_counts(s, arcs)
   decreases order.size
 
   claim if is_some(count) { is_walk(arcs, stops, from, to) }
-  claim if count is :infinity { not has_no_repeats(stops) }
+  claim if count is :infinity { is_endless(arcs, stops) }
 
   if order.size == 0 {
     direct_count(s, arcs, from, to)
@@ -165,7 +192,12 @@ proof fn example_is_a_walk<Node: Equal>(
 
   example_is_a_walk(s, arcs, earlier, from, node)
   example_is_a_walk(s, arcs, earlier, node, to)
-  if is_some(via(s, arcs, earlier, node, node)) { example_is_a_walk(s, arcs, earlier, node, node) }
+  if is_some(via(s, arcs, earlier, node, node)) {
+    example_is_a_walk(s, arcs, earlier, node, node)
+  } else {
+    arrival = example(s, arcs, earlier, from, node)
+    joining_stays_endless(arcs, arrival, example(s, arcs, earlier, node, to))
+  }
 }
 
 // From a walk to a count.
@@ -177,11 +209,11 @@ proof fn walk_is_counted<Node: Equal>(
   from: Node,
   to: Node,
 ) {
-  require are_finite(s, arcs), every arc in arcs { nodes.has(arc.from) and nodes.has(arc.to) }
+  require are_counts(s, arcs), every arc in arcs { nodes.has(arc.from) and nodes.has(arc.to) }
   require is_walk(arcs, stops, from, to)
 
   claim from == to or is_some(via(s, arcs, nodes, from, to))
-  claim has_no_repeats(stops) or via(s, arcs, nodes, from, to) is :infinity
+  claim if is_endless(arcs, stops) { via(s, arcs, nodes, from, to) is :infinity }
 
   last = stops.size - 1
   if last > 0 { stretch_is_counted(s, arcs, nodes, stops, 0, last) }
@@ -206,11 +238,16 @@ proof fn stretch_is_counted<Node: Equal>(
   start: Int,
   end: Int,
 ) {
-  require are_finite(s, arcs), every arc in arcs { nodes.has(arc.from) and nodes.has(arc.to) }
+  require are_counts(s, arcs), every arc in arcs { nodes.has(arc.from) and nodes.has(arc.to) }
   require 0 <= start < end < stops.size, is_walk(arcs, stops, stops[0], stops[stops.size - 1])
   decreases end - start
 
   claim is_some(via(s, arcs, nodes, stops[start], stops[end])) and nodes.has(stops[end])
+  claim every i in start + 1..end + 1 {
+    if is_infinite_step(arcs, stops[i - 1], stops[i]) {
+      via(s, arcs, nodes, stops[start], stops[end]) is :infinity
+    }
+  }
 
   step_is_counted(s, arcs, nodes, stops[end - 1], stops[end])
   if start < end - 1 {
@@ -226,10 +263,11 @@ proof fn step_is_counted<Node: Equal>(
   from: Node,
   to: Node,
 ) {
-  require are_finite(s, arcs), is_step(arcs, from, to)
+  require are_counts(s, arcs), is_step(arcs, from, to)
   decreases order.size
 
   claim is_some(via(s, arcs, order, from, to))
+  claim if is_infinite_step(arcs, from, to) { via(s, arcs, order, from, to) is :infinity }
 
   if order.last() is some(node) {
     earlier = order[..order.size - 1]
@@ -253,6 +291,10 @@ proof fn counts_join<Node: Equal>(
 
   claim is_some(via(s, arcs, nodes, from, to))
   claim if is_some(via(s, arcs, nodes, node, node)) { via(s, arcs, nodes, from, to) is :infinity }
+  claim if via(s, arcs, nodes, from, node) is :infinity
+      or via(s, arcs, nodes, node, to) is :infinity {
+    via(s, arcs, nodes, from, to) is :infinity
+  }
 
   if nodes.find(node) is some(at) {
     before = nodes[..at]
