@@ -1,5 +1,5 @@
 import path_algebra { Arithmetic, Capacity, Chance, Cheapest, Cost, Count, Counted, Law, Likeliest }
-import path_algebra { Reachable, Violation, Widest, check_laws, check_laws_by }
+import path_algebra { Graph, Reachable, Violation, Widest, check_laws, check_laws_by, closure }
 
 type Width = Int where it >= 0
 type Percent = Int where 0 <= it <= 100
@@ -60,6 +60,32 @@ test "a violation has a sample for each letter in its law" {
 
   violation = Violation<Int> { law: :choose_associates, samples: [1, 2, 3], left: 4, right: 5 }
   expect "{violation}".ends_with("fails for a = 1, b = 2, c = 3: the left is 4, and the right is 5")
+}
+
+// Cheapest costs, with the mistake of thinking that a free loop helps.
+data FreeLoopsHelp {}
+
+FreeLoopsHelp is Arithmetic {
+  Value = Cost
+
+  fn no_path(self) -> Cost { :unreachable }
+  fn empty_path(self) -> Cost { Cost.of(0) }
+  fn extend(self, first: Cost, second: Cost) -> Cost { Cheapest {}.extend(first, second) }
+  fn choose(self, one: Cost, other: Cost) -> Cost { Cheapest {}.choose(one, other) }
+
+  fn repeat(self, lap: Cost) -> Cost {
+    if lap == Cost.of(0) { :unbounded } else { Cheapest {}.repeat(lap) }
+  }
+}
+
+// NOTES.md asks the owner whether the checker should report this.
+test "a repeat can be lawful and still overrate a loop" {
+  expect check_laws(FreeLoopsHelp {}, [-3, -1, 0, 1, 3].map(Cost.of)).is_empty()
+
+  var graph = Graph<Int, Cost>.new()
+  graph.add_edge(0, 0, Cost.of(0))
+  expect closure(graph, FreeLoopsHelp {}).get(0, 0) == Cost.unbounded
+  expect closure(graph, Cheapest {}).get(0, 0) == Cost.of(0)
 }
 
 // Counts walks, but forgets that endless ways into a dead end are no way through.
