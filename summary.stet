@@ -15,7 +15,9 @@ pub UnknownNode<Node: Owned + Shown> is Shown {
 // boundary node on the way. So it can replace the graph inside a larger network, as long as the
 // rest of that network only touches the boundary.
 //
-// It only makes a full table once what's left is dense, so a sparse graph can be very large.
+// It only makes a full table once what's left is dense, so a graph such as a tree or a grid can be
+// very large. One whose edges go anywhere at random turns dense early, and still takes some n³
+// steps.
 pub fn summarize<Node: Key + Copy + Owned, A: Arithmetic>(
   graph: Graph<Node, A.Value>,
   arithmetic: A,
