@@ -78,6 +78,32 @@ test "summaries of two regions can be joined" (west: List<Link<Letter>>, east: L
   expect_same_between([0, 1], whole, joined, spelling)
 }
 
+// The regions share nodes 0 to 2. Their summaries are joined, and then node 2 is eliminated too.
+fn expect_same_in_stages<A: Arithmetic>(
+  west: Graph<Int, A.Value>,
+  east: Graph<Int, A.Value>,
+  arithmetic: A,
+) {
+  var whole = copy west
+  whole.add_graph(east)
+
+  var joined = summarize(west, arithmetic, [0, 1, 2])
+  joined.add_graph(summarize(east, arithmetic, [0, 1, 2]))
+  expect_same_between([0, 1], whole, summarize(joined, arithmetic, [0, 1]), arithmetic)
+}
+
+test "joined summaries can be summarized again" (west: List<Link<i8>>, east: List<Link<i8>>) {
+  western = graph_of(west)
+  var eastern = graph_of(List<Link<i8>>())
+  names = [0, 1, 2, 13, 14, 15]
+  for link in east {
+    eastern.add_edge(names[link.from], names[link.to], link.label)
+  }
+
+  expect_same_in_stages(western.map(n => Cost.of(n)), eastern.map(n => Cost.of(n)), Cheapest {})
+  expect_same_in_stages(western.map(_ => Count.of(1)), eastern.map(_ => Count.of(1)), Counted {})
+}
+
 test "a boundary node with no edges is still there once summaries are joined" {
   var west = Graph<Text, Cost>.new(), east = Graph<Text, Cost>.new()
   west.add_edge("a", "gate", Cost.of(1))
