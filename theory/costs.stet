@@ -198,8 +198,6 @@ proof fn laps_are_explained<Node: Equal>(s: Semiring, arcs: [Arc<Node>], lap: Am
     if is_trip(arcs, route.steps, node, node) and cost_of(route.steps) < 0 {
       has_endless_saving(arcs, node, node)
     }
-  } by {
-    saves_by_itself(arcs, Stretch<Node> { start: node, end: node, steps: route.steps })
   }
 }
 

@@ -92,9 +92,7 @@ proof fn rest_is_counted<Node: Equal>(
       total(s, arcs, nodes, arc.to, to) is :exactly(0)
     }
   } by {
-    onward = stops + [arc.to]
-    prove onward[stops.size - 1] == here and onward[stops.size] == arc.to
-    endless_walk_leads_nowhere(arcs, onward, from, arc.to, to)
+    endless_walk_leads_nowhere(arcs, stops + [arc.to], from, arc.to, to)
     counts_follow_walks(s, arcs, nodes, arc.to, to)
   }
 
@@ -160,9 +158,6 @@ proof fn endless_walk_leads_nowhere<Node: Equal>(
   require not has_endless_walk(arcs, from, to)
 
   claim every walk: Walk<Node> { not is_walk(arcs, walk.stops, here, to) } by {
-    if is_walk(arcs, walk.stops, here, to) {
-      joining_stays_endless(arcs, stops, walk.stops)
-      is_an_example(arcs, stops + walk.stops[1..], from, to)
-    }
+    if is_walk(arcs, walk.stops, here, to) { joining_stays_endless(arcs, stops, walk.stops) }
   }
 }

@@ -154,10 +154,6 @@ pub proof fn joining_stays_endless<Node: Equal>(arcs: [Arc<Node>], first: [Node]
   claim if is_endless(arcs, first) or is_endless(arcs, second) {
     is_endless(arcs, joined(first, second))
   }
-
-  whole = joined(first, second)
-  prove every i in 0..first.size { whole[i] == first[i] }
-  prove every i in 0..second.size { whole[first.size - 1 + i] == second[i] }
 }
 
 proof fn example_is_a_walk<Node: Equal>(
@@ -192,12 +188,7 @@ proof fn example_is_a_walk<Node: Equal>(
 
   example_is_a_walk(s, arcs, earlier, from, node)
   example_is_a_walk(s, arcs, earlier, node, to)
-  if is_some(via(s, arcs, earlier, node, node)) {
-    example_is_a_walk(s, arcs, earlier, node, node)
-  } else {
-    arrival = example(s, arcs, earlier, from, node)
-    joining_stays_endless(arcs, arrival, example(s, arcs, earlier, node, to))
-  }
+  if is_some(via(s, arcs, earlier, node, node)) { example_is_a_walk(s, arcs, earlier, node, node) }
 }
 
 // From a walk to a count.
