@@ -18,6 +18,16 @@ pub data Tables {
 // The laws that `check_laws` tries, for all values. `repeat_unrolls` follows from the others.
 pub spec fn Kind.is_lawful(self) -> Bool {
   opaque
+
+  // The `every` below implies this. But a test only samples that one, and would miss a bad entry.
+  if self is :tabled(tables) and any a in 0..tables.size {
+    any b in 0..tables.size {
+      any c in 0..tables.size { not @obeys_laws(:exactly(c), :exactly(b), :exactly(a)) }
+    }
+  } {
+    return false
+  }
+
   every a: Amount {
     every b: Amount {
       every c: Amount { @obeys_laws(a, b, c) }
