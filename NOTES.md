@@ -9,8 +9,8 @@
   summaries of neighboring regions can be joined and summarized again.
 - **Is 128 bits enough for a cost?** Taken as yes, and a sum beyond that panics. So with labels near
   2^127, one order can panic where another gives the table, which falls short of rule 2. Costs with
-  no limit would need a new case in the public `Cost`, and made `Cheapest` two to three times as slow
-  on ordinary graphs when they were tried.
+  no limit would need a new case in the public `Cost`, and made `Cheapest` two to three times as
+  slow on ordinary graphs when they were tried.
 - **Should the checker ask more than that every order agrees?** Taken as no. So it passes a `repeat`
   that overrates a loop, such as one that calls a loop of cost 0 unbounded. Another law, "if
   1 + a = 1 then a* = 1", would catch that one, but would blame arithmetics that are lawful today.
