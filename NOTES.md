@@ -1,32 +1,29 @@
 # Notes
 
 ## Open questions about the spec
-- **Does staying put count as a path?** Taken as yes. From a node to itself the cheapest cost is at
-  most 0, and the count is 1 if no loop passes through it.
-- **Is a "path" allowed to visit a node twice?** Taken as yes, since the spec's counts are infinite
-  around a loop. So every value is over all walks.
-- **What is a summary?** Taken as a smaller graph on the boundary nodes, and not a table, so that
-  summaries of neighboring regions can be joined and summarized again.
-- **Is 128 bits enough for a cost?** Taken as yes, and a sum beyond that panics. So with labels near
-  2^127, one order can panic where another gives the table, which falls short of rule 2. Costs with
-  no limit would need a new case in the public `Cost`, and made `Cheapest` two to three times as
-  slow on ordinary graphs when they were tried.
-- **Should the checker ask more than that every order agrees?** Taken as no. So it passes a `repeat`
-  that overrates a loop, such as one that calls a loop of cost 0 unbounded. Another law, "if
-  1 + a = 1 then a* = 1", would catch that one, but would blame arithmetics that are lawful today.
+None.
 
 ## Rules that must always hold
 1. The value for a pair takes in every walk between them once, with its edges in order, and nothing
    else.
-2. With lawful, exact operations, the table is the same in any elimination order.
+2. With lawful, exact operations, the table is the same in any elimination order. 128 bits is enough
+   for a cost, so it's no breach that a larger sum panics in one order and isn't met in another.
 3. Removing interior nodes never changes the value between two boundary nodes.
 4. A count is infinite exactly when a loop lies on some walk between the pair. A count that is only
    very large is exact. An edge that's labeled infinite counts as a loop.
 5. A cost never wraps or saturates, and a path that exists is never reported as missing because its
    value is extreme.
 6. The checker never blames a lawful arithmetic, and each complaint comes with samples that show it.
+7. Whatever is shown behind a value is a real walk between the pair, in the caller's graph. It uses
+   no edge that's as good as no edge. Behind a summary's edge, it has at least one edge, and meets
+   no boundary node on the way.
+8. It bears out the table's value, or the label of the summary's edge: a route has that value, a
+   count's full list adds up to it, and a loop makes it endless. The logarithms of chances need only
+   agree to 12 digits, but rounding never loses a route.
+9. The answer is "no path" or "endless" exactly when the table or the summary says so.
 
 ## Other rules
+- Staying put is a path, and a walk may visit a node twice.
 - A graph and its table list the nodes in the order that they were first mentioned, and a summary
   keeps that order.
 - A second edge between two nodes is an alternative to the first, and doesn't replace it.
@@ -40,3 +37,16 @@
   If even its logarithm is too low for an F64, it stays at the lowest that there is.
 - The checker adds `no_path`, `empty_path` and each value's `repeat` to the samples, and reports
   one violation for each broken law.
+- Of equally good routes, the one with the fewest edges is given, and then the one with the
+  earlier-added edge where they first differ. Chances that agree to 12 digits may go either way.
+- A count's walks are ordered only by the earlier-added edge where they first differ. Each is listed
+  once, and is worth the product of its labels.
+- No part of an endless value's explanation visits a node twice, except that the loop closes. The
+  same question always gets the same explanation. If there's both a loop and an edge that's labeled
+  unbounded or infinite, it's a walk through the edge.
+- A caller's own arithmetic is refused a route if it's seen to choose neither of two values, or a
+  loop between the pair is seen to help. What's off every walk between the pair doesn't matter.
+- A refusal names the first of the two ends that isn't in the graph. Failing that, it names a
+  boundary node that isn't, and failing that, the first end that isn't on the boundary.
+- On a grid of 90,000 nodes or a chain of a million, a route or a loop takes no longer than about a
+  summary does. Listing a few walks takes no longer for there being many more.
