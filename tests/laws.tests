@@ -78,7 +78,7 @@ FreeLoopsHelp is Arithmetic {
   }
 }
 
-// NOTES.md asks the owner whether the checker should report this.
+// The owner has settled that the checker gains no law for this.
 test "a repeat can be lawful and still overrate a loop" {
   expect check_laws(FreeLoopsHelp {}, [-3, -1, 0, 1, 3].map(Cost.of)).is_empty()
 
