@@ -5,13 +5,14 @@
 pub module
 
 import big { Nat }
+import ./routes/corridor { Corridor, Link }
 import ./theory/kinds { Amount, Kind }
 import ./theory/semiring { Semiring, every_law, no_path_laws }
 import ./theory/swap { with_detour }
 import ./theory/values { Arc, any_order, direct, has_no_repeats, is_reordering, total, via }
 import ./theory/values { removal_keeps_totals }
 
-part graph, elimination, closure, network, summary, laws
+part graph, elimination, closure, network, summary, laws, routes
 part arithmetics/cheapest, arithmetics/widest, arithmetics/likeliest
 part arithmetics/counted, arithmetics/reachable
 part proofs/elimination, proofs/summary

@@ -1,0 +1,111 @@
+// The walks that lie behind one pair's value. They're found by searching, and need no table.
+
+part of path_algebra
+
+// A walk and its value. Each edge is given as its place in the graph's `edges`, from 0.
+pub data Route<Value> { edges: List<Size>, value: Value }
+
+// Why a cost is unbounded or a count is infinite: a loop, or else a whole walk that takes an edge
+// which is itself labeled so.
+pub type Cause = looping(Loop) | through_edge(List<Size>)
+
+// `lap` begins and ends where `way_in` ends, and `way_out` goes on from there to the destination.
+// Apart from that, none of the three visits a node twice.
+pub data Loop { way_in: List<Size>, lap: List<Size>, way_out: List<Size> }
+
+pub type Walks = no_path | found(Listing) | endless(Cause)
+
+// Each walk's value is what it adds to the count. `has_more` says that the limit left some out.
+pub data Listing { walks: List<Route<Count>>, has_more: Bool }
+
+pub type BadNode<Node: Owned> = unknown(Node)
+
+pub BadNode<Node: Owned + Shown> is Shown {
+  fn text(self) -> Text {
+    match self {
+      :unknown(node) => "{node} isn't in the graph"
+    }
+  }
+}
+
+// Lists up to `limit` of the walks that a pair's count is made of, or shows why it's infinite. They
+// are ordered by the earlier-added edge where they first differ.
+pub fn list_walks<Node: Key + Copy + Owned>(
+  graph: Graph<Node, Count>,
+  from: Node,
+  to: Node,
+  limit: Int,
+) -> Walks fails BadNode<Node> {
+  require limit >= 0
+
+  corridor = corridor_between(graph, Counted {}, from, to) else return :no_path
+  walks_along(corridor, graph.edges.map(edge => edge.label), limit)
+}
+
+fn corridor_between<Node: Key + Copy + Owned, A: Arithmetic>(
+  graph: Graph<Node, A.Value>,
+  arithmetic: A,
+  from: Node,
+  to: Node,
+) -> Corridor? fails BadNode<Node> {
+  start = graph.number_of(from)
+  end = graph.number_of(to)
+  Corridor.of(graph.nodes().size, open_links(graph, arithmetic), start, end)
+}
+
+fn Graph.number_of(self, node: Node) -> Size fails BadNode<Node> {
+  @numbering.numbers.get(node) else fail :unknown(node)
+}
+
+// Leaves out each edge that's as good as no edge.
+fn open_links<Node: Key + Copy + Owned, A: Arithmetic>(
+  graph: Graph<Node, A.Value>,
+  arithmetic: A,
+) -> List<Link> {
+  numbers = graph.numbering.numbers
+  var links = List<Link>()
+  for place, edge in graph.edges {
+    if edge.label == arithmetic.no_path() { continue }
+    links.push(Link { place, from: numbers[edge.from], to: numbers[edge.to] })
+  }
+
+  links
+}
+
+fn walks_along(corridor: Corridor, labels: [Count], limit: Int) -> Walks {
+  if corridor.links.first_where(link => labels[link.place].is_infinite()) is some(link) {
+    return :endless(Cause.through(corridor, link))
+  }
+
+  if corridor.links.first_where(link => corridor.is_on_loop(link)) is some(link) {
+    lap = [link.place] + corridor.shortest_walk(link.to, link.from)
+    return :endless(Cause.around(corridor, link.from, lap))
+  }
+
+  (walks, has_more) = corridor.first_walks(limit)
+  :found(Listing {
+    walks: walks.map(edges => Route { edges, value: worth(edges, labels) }),
+    has_more,
+  })
+}
+
+// Multiplying by halves keeps a long walk from working on a huge number at every edge.
+fn worth(places: [Size], labels: [Count]) -> Count {
+  if places.is_empty() { return Count.of(1) }
+  if places is [place] { return labels[place] }
+  half = places.size / 2
+  Counted {}.extend(worth(places[..half], labels), worth(places[half..], labels))
+}
+
+fn Cause.through(corridor: Corridor, link: Link) -> Cause {
+  way_in = corridor.shortest_walk(corridor.start, link.from)
+  :through_edge(way_in + [link.place] + corridor.shortest_walk(link.to, corridor.end))
+}
+
+fn Cause.around(corridor: Corridor, node: Size, take lap: List<Size>) -> Cause {
+  :looping(Loop {
+    way_in: corridor.shortest_walk(corridor.start, node),
+    lap,
+    way_out: corridor.shortest_walk(node, corridor.end),
+  })
+}

@@ -1,0 +1,124 @@
+// The edges that lie on some walk from a start to an end. Searching only these meets no dead end,
+// and no loop that has nothing to do with the pair. This module knows nothing of labels.
+
+// An edge between numbered nodes. `place` is where it is in the graph's edges.
+pub data Link { place: Size, from: Size, to: Size }
+
+pub type Corridor {
+  pub readonly start: Size,
+  pub readonly end: Size,
+  pub readonly links: List<Link>,  // In the order of their places, as each node's exits are.
+  pub readonly exits: List<List<Link>>,
+
+  // Nodes have the same rank if each leads to the other. No link goes to a lower rank.
+  pub readonly ranks: List<Size>,
+}
+
+// Returns none if no walk leads from the start to the end.
+pub fn Corridor.of(node_count: Size, take links: List<Link>, start: Size, end: Size) -> Corridor? {
+  var exits = exits_of(node_count, links), is_reached = List.filled(node_count, false)
+  finished = explore(exits, start, edit is_reached)
+  if not is_reached[end] { return none }
+
+  links.retain(link => is_reached[link.from])
+  entrances = exits_of(node_count, links.map(reversed))
+  var leads_to_end = List.filled(node_count, false)
+  _ = explore(entrances, end, edit leads_to_end)
+
+  links.retain(link => leads_to_end[link.to])
+  for edit own in exits {
+    own.retain(link => is_reached[link.from] and leads_to_end[link.to])
+  }
+
+  Corridor { start, end, links, exits, ranks: ranks_of(entrances, finished) }
+}
+
+fn reversed(link: Link) -> Link { Link { place: link.place, from: link.to, to: link.from } }
+
+fn exits_of(node_count: Size, links: [Link]) -> List<List<Link>> {
+  var exits = List.filled(node_count, List<Link>())
+  for link in links { exits[link.from].push(link) }
+  exits
+}
+
+// Where a depth-first search stands at a node: it has followed this many of the node's exits.
+data Visit { node: Size, followed: Size }
+
+// Marks the nodes that `start` leads to, and returns those that are new, in the order that a
+// depth-first search finishes with them. It doesn't recurse, since a path may be very long.
+fn explore(exits: [List<Link>], start: Size, edit is_seen: [Bool]) -> List<Size> {
+  var finished = List<Size>(), path: List<Visit> = [Visit { node: start, followed: 0 }]
+  is_seen[start] = true
+  while path.pop() is some(visit) {
+    link = exits[visit.node].get(visit.followed) else {
+      finished.push(visit.node)
+      continue
+    }
+
+    path.push(Visit { ..visit, followed: visit.followed + 1 })
+    if is_seen[link.to] { continue }
+    is_seen[link.to] = true
+    path.push(Visit { node: link.to, followed: 0 })
+  }
+
+  finished
+}
+
+// Kosaraju's algorithm for strongly connected components.
+fn ranks_of(entrances: [List<Link>], finished: [Size]) -> List<Size> {
+  var ranks = List<Size>.filled(entrances.size, 0), is_ranked = List.filled(entrances.size, false)
+  for rank, node in finished.reversed() {
+    if is_ranked[node] { continue }
+    for member in explore(entrances, node, edit is_ranked) { ranks[member] = rank }
+  }
+
+  ranks
+}
+
+pub fn Corridor.is_on_loop(self, link: Link) -> Bool { @ranks[link.from] == @ranks[link.to] }
+
+// Returns the places of the walk that has the fewest links, and then the earliest where they first
+// differ. So it visits no node twice. There has to be a walk.
+pub fn Corridor.shortest_walk(self, from: Size, to: Size) -> List<Size> {
+  var came_by = List<Link?>.filled(@exits.size, none), queue = Deque<Size>.of([from])
+  while queue.pop_front() is some(node) {
+    if node == to { return trace_back(came_by, from, to) }
+    for link in @exits[node] {
+      if link.to == from or came_by[link.to] is not none { continue }
+      came_by[link.to] = link
+      queue.push_back(link.to)
+    }
+  }
+
+  panic("the caller knows that there's a walk")
+}
+
+// Returns the places of the walk down a tree, which has the link that each node was reached by.
+fn trace_back(came_by: [Link?], from: Size, to: Size) -> List<Size> {
+  var places = List<Size>(), node = to
+  while node != from {
+    link = came_by[node] else panic("the node was reached from `from`")
+    places.push(link.place)
+    node = link.from
+  }
+
+  places.reverse()
+  places
+}
+
+// Returns the places of the first walks, by the earliest link where they differ, and whether there
+// are more. No link may be on a loop.
+pub fn Corridor.first_walks(self, limit: Int) -> (List<List<Size>>, Bool) {
+  var walks = List<List<Size>>(), path: List<Visit> = [Visit { node: @start, followed: 0 }]
+  while path.pop() is some(visit) {
+    if visit.node == @end {
+      if walks.size == limit { return (walks, true) }
+      walks.push(path.map(earlier => @exits[earlier.node][earlier.followed - 1].place))
+    } else if @exits[visit.node].get(visit.followed) is some(link) {
+      path.push(Visit { ..visit, followed: visit.followed + 1 })
+      path.push(Visit { node: link.to, followed: 0 })
+    }
+  }
+
+  (walks, false)
+}

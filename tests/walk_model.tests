@@ -1,0 +1,96 @@
+// A slow reading of the rules for routes, which tries every walk. It shares no code with the
+// search.
+import path_algebra { Arithmetic, Cause, Graph }
+
+pub fn graph_from<Label: Copy + Owned>(edges: [(Str, Str, Label)]) -> Graph<Text, Label> {
+  var graph = Graph<Text, Label>.new()
+  for (from, to, label) in edges { graph.add_edge(from, to, label) }
+  graph
+}
+
+// The walks that a value stands for.
+pub data Question { from: Int, to: Int }
+
+// Returns the nodes that a walk visits, having checked that it takes open edges that join up.
+fn stops<A: Arithmetic>(
+  graph: Graph<Int, A.Value>,
+  arithmetic: A,
+  from: Int,
+  walk: [Size],
+) -> List<Int> {
+  var nodes: List<Int> = [from]
+  for place in walk {
+    edge = graph.edges[place]
+    expect edge.from == nodes.last() and edge.label != arithmetic.no_path()
+    nodes.push(edge.to)
+  }
+
+  nodes
+}
+
+pub fn expect_walk<A: Arithmetic>(
+  graph: Graph<Int, A.Value>,
+  arithmetic: A,
+  question: Question,
+  walk: [Size],
+) {
+  expect stops(graph, arithmetic, question.from, walk).last() == question.to
+}
+
+pub fn value_of<A: Arithmetic>(graph: Graph<Int, A.Value>, arithmetic: A, walk: [Size]) -> A.Value {
+  var value = arithmetic.empty_path()
+  for place in walk { value = arithmetic.extend(value, graph.edges[place].label) }
+  value
+}
+
+// Returns the walks that pass no node twice, by the earlier-added edge where they first differ.
+pub fn simple_walks<A: Arithmetic>(
+  graph: Graph<Int, A.Value>,
+  arithmetic: A,
+  question: Question,
+) -> List<List<Size>> {
+  var walks = List<List<Size>>(), unfinished: List<List<Size>> = [[]]
+  while unfinished.pop() is some(walk) {
+    nodes = stops(graph, arithmetic, question.from, walk)
+    if nodes.last() == question.to {
+      walks.push(walk)
+    } else if has_no_repeats(nodes) {
+      for place, edge in graph.edges {
+        if edge.from == nodes.last() and edge.label != arithmetic.no_path() {
+          unfinished.push(walk + [place])
+        }
+      }
+    }
+  }
+
+  walks.sorted()
+}
+
+fn has_no_repeats(nodes: [Int]) -> Bool { Set.of(nodes).size == nodes.size }
+
+// Checks that the cause is made of real walks, and that it makes the value `endless`.
+pub fn expect_cause<A: Arithmetic>(
+  graph: Graph<Int, A.Value>,
+  arithmetic: A,
+  question: Question,
+  cause: Cause,
+  endless: A.Value,
+) {
+  match cause {
+    :through_edge(walk) => {
+      expect_walk(graph, arithmetic, question, walk)
+      expect walk.any(place => graph.edges[place].label == endless)
+    }
+    :looping(parts) => {
+      expect_walk(graph, arithmetic, question, parts.way_in + parts.lap + parts.way_out)
+      expect not parts.lap.is_empty()
+      expect arithmetic.repeat(value_of(graph, arithmetic, parts.lap)) == endless
+
+      node = graph.edges[parts.lap[0]].from
+      lap = stops(graph, arithmetic, node, parts.lap)
+      expect lap.last() == node and has_no_repeats(lap[1..])
+      expect has_no_repeats(stops(graph, arithmetic, question.from, parts.way_in))
+      expect has_no_repeats(stops(graph, arithmetic, node, parts.way_out))
+    }
+  }
+}
