@@ -5,14 +5,15 @@
 pub module
 
 import big { Nat }
-import ./routes/corridor { Corridor, Link }
+import ./routes/corridor { Corridor, Link, trace_back }
 import ./theory/kinds { Amount, Kind }
 import ./theory/semiring { Semiring, every_law, no_path_laws }
 import ./theory/swap { with_detour }
 import ./theory/values { Arc, any_order, direct, has_no_repeats, is_reordering, total, via }
 import ./theory/values { removal_keeps_totals }
 
-part graph, elimination, closure, network, summary, laws, routes
+part graph, elimination, closure, network, summary, laws
+part routes, routes/best_values, routes/ties
 part arithmetics/cheapest, arithmetics/widest, arithmetics/likeliest
 part arithmetics/counted, arithmetics/reachable
 part proofs/elimination, proofs/summary
@@ -43,6 +44,9 @@ pub trait Arithmetic {
   // The value of going around a loop any number of times, including none.
   repeat(self, lap: Self.Value) -> Self.Value uses nothing
     claim @meaning(result) == @semiring().star(@meaning(lap))
+
+  // The value that a loop which helps leads to, if `best_route` is to explain it and not refuse.
+  internal endless_value(self) -> Self.Value? uses nothing { none }
 
   // The package's proofs see an arithmetic through these two, which a caller's own leaves out. The
   // defaults give every value the same meaning, so no claim says anything about such an arithmetic.

@@ -13,6 +13,8 @@ pub type Cause = looping(Loop) | through_edge(List<Size>)
 // Apart from that, none of the three visits a node twice.
 pub data Loop { way_in: List<Size>, lap: List<Size>, way_out: List<Size> }
 
+pub type BestRoute<Value> = no_path | found(Route<Value>) | endless(Cause)
+
 pub type Walks = no_path | found(Listing) | endless(Cause)
 
 // Each walk's value is what it adds to the count. `has_more` says that the limit left some out.
@@ -26,6 +28,34 @@ pub BadNode<Node: Owned + Shown> is Shown {
       :unknown(node) => "{node} isn't in the graph"
     }
   }
+}
+
+// Why an arithmetic has no best route to give. `loop_helps` has the places of the loop's edges.
+pub type Unroutable = combines_values | loop_helps(List<Size>) | breaks_laws
+
+pub Unroutable is Shown {
+  fn text(self) -> Text {
+    match self {
+      :combines_values => "there's no best route, as the arithmetic chose neither of two values"
+      :loop_helps(lap) => "there's no best route, as the loop of edges {lap} helps"
+      :breaks_laws => "there's no best route, as the arithmetic breaks a law"
+    }
+  }
+}
+
+// Returns a route that has the pair's value, or shows why a cost is unbounded. Of equally good
+// routes it gives the one with the fewest edges, and then the earlier-added edge where they differ.
+//
+// The arithmetic has to choose one of the two values, as all of the package's but `Counted` do.
+// Unless it's `Cheapest`, no loop between the pair may help.
+pub fn best_route<Node: Key + Copy + Owned, A: Arithmetic>(
+  graph: Graph<Node, A.Value>,
+  arithmetic: A,
+  from: Node,
+  to: Node,
+) -> BestRoute<A.Value> fails BadNode<Node> | Unroutable {
+  corridor = corridor_between(graph, arithmetic, from, to) else return :no_path
+  best_along(corridor, graph.edges.map(edge => edge.label), arithmetic)
 }
 
 // Lists up to `limit` of the walks that a pair's count is made of, or shows why it's infinite. They
@@ -70,6 +100,30 @@ fn open_links<Node: Key + Copy + Owned, A: Arithmetic>(
   }
 
   links
+}
+
+fn best_along<A: Arithmetic>(
+  corridor: Corridor,
+  labels: [A.Value],
+  arithmetic: A,
+) -> BestRoute<A.Value> fails Unroutable {
+  if arithmetic.endless_value() is some(endless)
+      and corridor.links.first_where(link => labels[link.place] == endless) is some(link) {
+    return :endless(Cause.through(corridor, link))
+  }
+
+  match best_values(corridor, labels, arithmetic) {
+    :helping_loop(lap) => {
+      if arithmetic.endless_value() is none { fail :loop_helps(lap.places) }
+      :endless(Cause.around(corridor, lap.node, lap.places))
+    }
+    :best(values) => {
+      // Open edges can extend to no path, as they do in an arithmetic that has a budget.
+      value = values[corridor.end]
+      if value == arithmetic.no_path() { return :no_path }
+      :found(Route { edges: first_best_walk(corridor, labels, arithmetic, values), value })
+    }
+  }
 }
 
 fn walks_along(corridor: Corridor, labels: [Count], limit: Int) -> Walks {

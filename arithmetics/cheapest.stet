@@ -53,6 +53,8 @@ pub Cheapest is Arithmetic {
     }
   }
 
+  fn endless_value(self) -> Cost? { :unbounded }
+
   spec fn kind(self) -> Kind { :min_plus }
 
   spec fn meaning(self, cost: Cost) -> Amount {

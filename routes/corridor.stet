@@ -94,7 +94,7 @@ pub fn Corridor.shortest_walk(self, from: Size, to: Size) -> List<Size> {
 }
 
 // Returns the places of the walk down a tree, which has the link that each node was reached by.
-fn trace_back(came_by: [Link?], from: Size, to: Size) -> List<Size> {
+pub fn trace_back(came_by: [Link?], from: Size, to: Size) -> List<Size> {
   var places = List<Size>(), node = to
   while node != from {
     link = came_by[node] else panic("the node was reached from `from`")

@@ -1,6 +1,6 @@
 // A slow reading of the rules for routes, which tries every walk. It shares no code with the
 // search.
-import path_algebra { Arithmetic, Cause, Graph }
+import path_algebra { Arithmetic, BestRoute, Cause, Graph, Route, best_route, closure }
 
 pub fn graph_from<Label: Copy + Owned>(edges: [(Str, Str, Label)]) -> Graph<Text, Label> {
   var graph = Graph<Text, Label>.new()
@@ -93,4 +93,39 @@ pub fn expect_cause<A: Arithmetic>(
       expect has_no_repeats(stops(graph, arithmetic, node, parts.way_out))
     }
   }
+}
+
+// Checks an answer against the value that it's meant to bear out, and against every walk.
+pub fn expect_best<A: Arithmetic>(
+  graph: Graph<Int, A.Value>,
+  arithmetic: A,
+  question: Question,
+  value: A.Value,
+  answer: BestRoute<A.Value>,
+) {
+  match answer {
+    :no_path => expect value == arithmetic.no_path()
+    :endless(cause) => expect_cause(graph, arithmetic, question, cause, value)
+    :found(route) => {
+      edges = simple_walks(graph, arithmetic, question)
+        .filter(walk => value_of(graph, arithmetic, walk) == value)
+        .min_by(walk => walk.size)
+      expect value != arithmetic.no_path() and route.value == value and route.edges == edges
+    }
+  }
+}
+
+pub fn expect_best_routes<A: Arithmetic>(graph: Graph<Int, A.Value>, arithmetic: A) {
+  table = closure(graph, arithmetic)
+  for from in graph.nodes() {
+    for to in graph.nodes() {
+      value = table.get(from, to) else panic("the graph has both")
+      answer = best_route(graph, arithmetic, from, to)
+      expect_best(graph, arithmetic, Question { from, to }, value, answer)
+    }
+  }
+}
+
+pub fn found<Value: Owned>(take edges: List<Size>, take value: Value) -> BestRoute<Value> {
+  :found(Route { edges, value })
 }
