@@ -30,14 +30,14 @@ pub BadNode<Node: Owned + Shown> is Shown {
   }
 }
 
-// Why an arithmetic has no best route to give. `loop_helps` has the places of the loop's edges.
-pub type Unroutable = combines_values | loop_helps(List<Size>) | breaks_laws
+// Why an arithmetic has no best route to give.
+pub type Unroutable = combines_values | loop_helps | breaks_laws
 
 pub Unroutable is Shown {
   fn text(self) -> Text {
     match self {
       :combines_values => "there's no best route, as the arithmetic chose neither of two values"
-      :loop_helps(lap) => "there's no best route, as the loop of edges {lap} helps"
+      :loop_helps => "there's no best route, as a loop between the nodes helps"
       :breaks_laws => "there's no best route, as the arithmetic breaks a law"
     }
   }
@@ -114,16 +114,43 @@ fn best_along<A: Arithmetic>(
 
   match best_values(corridor, labels, arithmetic) {
     :helping_loop(lap) => {
-      if arithmetic.endless_value() is none { fail :loop_helps(lap.places) }
+      if arithmetic.endless_value() is none { fail :loop_helps }
       :endless(Cause.around(corridor, lap.node, lap.places))
     }
     :best(values) => {
-      // Open edges can extend to no path, as they do in an arithmetic that has a budget.
       value = values[corridor.end]
+      if is_overrated(corridor, labels, arithmetic, value) { fail :loop_helps }
+
+      // Open edges can extend to no path, as they do in an arithmetic that has a budget.
       if value == arithmetic.no_path() { return :no_path }
       :found(Route { edges: first_best_walk(corridor, labels, arithmetic, values), value })
     }
   }
+}
+
+// Whether `repeat` gives the pair a value that no walk has. If it gets nothing from a loop that's
+// as good as staying put, then the laws say that it gets nothing from a worse one. If it does, only
+// elimination can tell.
+fn is_overrated<A: Arithmetic>(
+  corridor: Corridor,
+  labels: [A.Value],
+  arithmetic: A,
+  best: A.Value,
+) -> Bool {
+  if not corridor.links.any(link => corridor.is_on_loop(link)) { return false }
+  if arithmetic.repeat(arithmetic.empty_path()) == arithmetic.empty_path() { return false }
+
+  var graph = Graph<Int, A.Value>.new()
+  for link in corridor.links { graph.add_edge(link.from, link.to, labels[link.place]) }
+  ends = Set<Int>.of([corridor.start, corridor.end])
+  summary = remove_densely(remove_sparsely(graph, ends, arithmetic), ends, arithmetic)
+  closure(summary, arithmetic).get(corridor.start, corridor.end) != some(best)
+}
+
+fn value_along<A: Arithmetic>(places: [Size], labels: [A.Value], arithmetic: A) -> A.Value {
+  var value = arithmetic.empty_path()
+  for place in places { value = arithmetic.extend(value, labels[place]) }
+  value
 }
 
 fn walks_along(corridor: Corridor, labels: [Count], limit: Int) -> Walks {

@@ -57,6 +57,10 @@ fn best_values<A: Arithmetic>(
       below = search.subtree(corridor, link.to)
       if below.has(link.from) {
         places = trace_back(search.came_by, link.to, link.from) + [link.place]
+
+        // Rounding can improve a value around a loop that's no better than staying put.
+        lap = value_along(places, labels, arithmetic)
+        if not is_better(arithmetic, lap, arithmetic.empty_path()) { continue }
         return :helping_loop(Lap { node: link.to, places })
       }
 

@@ -1,0 +1,196 @@
+// Routes for arithmetics that the package doesn't know.
+import path_algebra { Arithmetic, Cheapest, Cost, Count, Counted, Graph, best_route, check_laws }
+import ./samples { Link, Spelling, graph_of, one_word }
+import ./walk_model { expect_best_routes, found, graph_from }
+
+// The longest path, for a plan of work that has no loops.
+data Longest {}
+
+Longest is Arithmetic {
+  Value = Int?
+
+  fn no_path(self) -> Int? { none }
+  fn empty_path(self) -> Int? { 0 }
+  fn extend(self, first: Int?, second: Int?) -> Int? { (try first) + (try second) }
+
+  fn choose(self, one: Int?, other: Int?) -> Int? {
+    if (one, other) is (some(a), some(b)) { max(a, b) } else { one else other }
+  }
+
+  fn repeat(self, _lap: Int?) -> Int? { 0 }
+}
+
+fn house() -> Graph<Text, Int?> {
+  graph_from<Int?>([
+    ("start", "order", 1),
+    ("order", "roof", 5),
+    ("start", "walls", 3),
+    ("walls", "roof", 4),
+    ("roof", "done", 2),
+  ])
+}
+
+test "a caller's arithmetic gets routes with nothing more to write" {
+  expect best_route(house(), Longest {}, "start", "done") == found<Int?>([2, 3, 4], 9)
+}
+
+test "a loop that helps is refused, but only if it's between the pair" {
+  var graph = house()
+  graph.add_edge("done", "roof", -1)
+  graph.add_edge("attic", "attic", 1)
+  graph.add_edge("attic", "walls", 1)
+  expect best_route(graph, Longest {}, "start", "done") fails :loop_helps
+  expect best_route(graph, Longest {}, "start", "walls") == found<Int?>([2], 3)
+}
+
+test "a loop that doesn't help is no reason to refuse" {
+  var graph = house()
+  graph.add_edge("done", "roof", each(-2, -3))
+  expect best_route(graph, Longest {}, "start", "done") == found<Int?>([2, 3, 4], 9)
+}
+
+test "an arithmetic that combines its values is refused" {
+  counts = graph_from([("a", "b", 1), ("a", "b", 1)]).map(_ => Count.of(1))
+  expect best_route(counts, Counted {}, "a", "b") fails :combines_values
+
+  words = graph_from([("a", "b", one_word(:a)), ("a", "b", one_word(:b))])
+  expect best_route(words, Spelling { longest: 2 }, "a", "b") fails :combines_values
+}
+
+// The least toll, where all from `cap` up are the same. If `is_budget`, those can't be paid at all.
+data Capped { cap: Int, is_budget: Bool }
+
+Capped is Arithmetic {
+  Value = Int
+
+  fn no_path(self) -> Int {
+    if @is_budget { @cap } else { @cap + 1 }
+  }
+
+  fn empty_path(self) -> Int { 0 }
+
+  fn extend(self, first: Int, second: Int) -> Int {
+    if max(first, second) == @no_path() { @no_path() } else { min(first + second, @cap) }
+  }
+
+  fn choose(self, one: Int, other: Int) -> Int { min(one, other) }
+  fn repeat(self, _lap: Int) -> Int { 0 }
+}
+
+type Toll = Int where 0 <= it <= 5
+
+test "capped tolls have the first of their best routes" (links: List<Link<Toll>>, is_budget: Bool) {
+  arithmetic = Capped { cap: 5, is_budget }
+  expect check_laws(arithmetic, [1, 2, 3, 4, 5]).is_empty()
+  expect_best_routes(graph_of(links.first_items(24)).map(toll => Int(toll)), arithmetic)
+}
+
+// The most water that a walk can gather, in a tank that holds 5. Two walks may both fill it,
+// although one that takes the poorer half of each doesn't.
+data Fullest {}
+
+Fullest is Arithmetic {
+  Value = Int?
+
+  fn no_path(self) -> Int? { none }
+  fn empty_path(self) -> Int? { 0 }
+  fn extend(self, first: Int?, second: Int?) -> Int? { min((try first) + (try second), 5) }
+  fn choose(self, one: Int?, other: Int?) -> Int? { Longest {}.choose(one, other) }
+  fn repeat(self, lap: Int?) -> Int? {
+    if (lap else 0) > 0 { 5 } else { 0 }
+  }
+}
+
+test "edges that are each on a best route needn't make one" {
+  graph = graph_from<Int?>([("a", "b", 1), ("a", "b", 4), ("b", "c", 1), ("b", "c", 4)])
+  expect best_route(graph, Fullest {}, "a", "c") == found<Int?>([0, 3], 5)
+}
+
+test "a full tank has the first of its best routes" (links: List<Link<Toll>>) {
+  downhill = links.filter(link => link.from < link.to).first_items(24)
+  expect_best_routes(graph_of(downhill).map(amount => some(Int(amount))), Fullest {})
+}
+
+// The shortest word that a walk spells, and then the first in the alphabet. `extend` doesn't
+// commute.
+data FirstWord {}
+
+FirstWord is Arithmetic {
+  Value = Text?
+
+  fn no_path(self) -> Text? { none }
+  fn empty_path(self) -> Text? { "" }
+  fn extend(self, first: Text?, second: Text?) -> Text? { "{try first}{try second}" }
+
+  fn choose(self, one: Text?, other: Text?) -> Text? {
+    (some(a), some(b)) = (one, other) else return one else other
+    if (a.size, a) < (b.size, b) { a } else { b }
+  }
+
+  fn repeat(self, _lap: Text?) -> Text? { "" }
+}
+
+const spellings: List<Text?> = [none, "", "a", "b", "ab", "ba"]
+
+test "a route's edges are joined in order" (links: List<Link<Toll>>) {
+  expect_best_routes(graph_of(links.first_items(24)).map(at => spellings[at]), FirstWord {})
+}
+
+// Costs that round.
+data Rounded {}
+
+Rounded is Arithmetic {
+  Value = F64
+
+  fn no_path(self) -> F64 { F64.infinity() }
+  fn empty_path(self) -> F64 { 0.0 }
+  fn extend(self, first: F64, second: F64) -> F64 { first + second }
+
+  fn choose(self, one: F64, other: F64) -> F64 {
+    if one < other { one } else { other }
+  }
+
+  fn repeat(self, _lap: F64) -> F64 { 0.0 }
+}
+
+test "rounding doesn't make a loop of no cost help" {
+  expect 0.1 + 0.4 - 0.4 < 0.1
+  graph = graph_from([("a", "b", 0.1), ("b", "c", 0.4), ("c", "b", -0.4), ("b", "d", 0.0)])
+  expect best_route(graph, Rounded {}, "a", "d") == found([0, 3], 0.1)
+}
+
+test "an improvement that's lost to rounding doesn't lose the nodes beyond it" {
+  graph = graph_from([
+    ("a", "b", 3.0),
+    ("a", "x", 1.0),
+    ("x", "y", 2.0),
+    ("y", "b", -1.0),
+    ("b", "c", 1e30),
+    ("c", "d", 1e30),
+    ("d", "a", 1.0),
+  ])
+
+  expect best_route(graph, Rounded {}, "a", "d") == found([0, 4, 5], 2e30)
+}
+
+// The cheapest, but any loop of cost 0 is called unbounded. That obeys the laws.
+data FreeLoopsHelp {}
+
+FreeLoopsHelp is Arithmetic {
+  Value = Cost
+
+  fn no_path(self) -> Cost { :unreachable }
+  fn empty_path(self) -> Cost { Cost.of(0) }
+  fn extend(self, first: Cost, second: Cost) -> Cost { Cheapest {}.extend(first, second) }
+  fn choose(self, one: Cost, other: Cost) -> Cost { Cheapest {}.choose(one, other) }
+
+  fn repeat(self, lap: Cost) -> Cost {
+    if lap == Cost.of(0) { :unbounded } else { Cheapest {}.repeat(lap) }
+  }
+}
+
+test "a loop that only helps by the arithmetic's repeat is refused too" {
+  graph = graph_from([("a", "b", 1), ("b", "b", 2), ("b", "c", 1), ("c", "c", 0)]).map(Cost.of)
+  expect best_route(graph, FreeLoopsHelp {}, "a", "b") == found([0], Cost.of(1))
+  expect best_route(graph, FreeLoopsHelp {}, "a", "c") fails :loop_helps
+}
