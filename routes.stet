@@ -20,12 +20,13 @@ pub type Walks = no_path | found(Listing) | endless(Cause)
 // Each walk's value is what it adds to the count. `has_more` says that the limit left some out.
 pub data Listing { walks: List<Route<Count>>, has_more: Bool }
 
-pub type BadNode<Node: Owned> = unknown(Node)
+pub type BadNode<Node: Owned> = unknown(Node) | not_on_boundary(Node)
 
 pub BadNode<Node: Owned + Shown> is Shown {
   fn text(self) -> Text {
     match self {
       :unknown(node) => "{node} isn't in the graph"
+      :not_on_boundary(node) => "{node} isn't on the boundary"
     }
   }
 }
@@ -72,6 +73,34 @@ pub fn list_walks<Node: Key + Copy + Owned>(
   walks_along(corridor, graph.edges.map(edge => edge.label), limit)
 }
 
+// Opens the edge that `summarize` would give two boundary nodes, as `best_route` does for a pair.
+// It stands for the walks that have an edge, and meet no boundary node on the way. The places are
+// those of the whole graph's edges.
+pub fn best_summary_route<Node: Key + Copy + Owned, A: Arithmetic>(
+  graph: Graph<Node, A.Value>,
+  arithmetic: A,
+  boundary: [Node],
+  from: Node,
+  to: Node,
+) -> BestRoute<A.Value> fails BadNode<Node> | Unroutable {
+  corridor = corridor_inside(graph, arithmetic, boundary, from, to) else return :no_path
+  best_along(corridor, graph.edges.map(edge => edge.label), arithmetic)
+}
+
+// The same for a summary of counts, as `list_walks` does for a pair.
+pub fn list_summary_walks<Node: Key + Copy + Owned>(
+  graph: Graph<Node, Count>,
+  boundary: [Node],
+  from: Node,
+  to: Node,
+  limit: Int,
+) -> Walks fails BadNode<Node> {
+  require limit >= 0
+
+  corridor = corridor_inside(graph, Counted {}, boundary, from, to) else return :no_path
+  walks_along(corridor, graph.edges.map(edge => edge.label), limit)
+}
+
 fn corridor_between<Node: Key + Copy + Owned, A: Arithmetic>(
   graph: Graph<Node, A.Value>,
   arithmetic: A,
@@ -81,6 +110,28 @@ fn corridor_between<Node: Key + Copy + Owned, A: Arithmetic>(
   start = graph.number_of(from)
   end = graph.number_of(to)
   Corridor.of(graph.nodes().size, open_links(graph, arithmetic), start, end)
+}
+
+// The walks end at a copy of `to` that has no exits, so that none stays put or goes on from there.
+fn corridor_inside<Node: Key + Copy + Owned, A: Arithmetic>(
+  graph: Graph<Node, A.Value>,
+  arithmetic: A,
+  boundary: [Node],
+  from: Node,
+  to: Node,
+) -> Corridor? fails BadNode<Node> {
+  start = graph.number_of(from)
+  end = graph.number_of(to)
+  var is_boundary = List.filled(graph.nodes().size, false)
+  for node in boundary { is_boundary[graph.number_of(node)] = true }
+  if not is_boundary[start] { fail :not_on_boundary(from) }
+  if not is_boundary[end] { fail :not_on_boundary(to) }
+
+  last_stop = graph.nodes().size
+  links = open_links(graph, arithmetic)
+    .filter(link => link.to == end or not is_boundary[link.to])
+    .map(link => if link.to == end { Link { ..link, to: last_stop } } else { link })
+  Corridor.of(last_stop + 1, links, start, last_stop)
 }
 
 fn Graph.number_of(self, node: Node) -> Size fails BadNode<Node> {

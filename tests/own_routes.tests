@@ -1,7 +1,7 @@
 // Routes for arithmetics that the package doesn't know.
 import path_algebra { Arithmetic, Cheapest, Cost, Count, Counted, Graph, best_route, check_laws }
 import ./samples { Link, Spelling, graph_of, one_word }
-import ./walk_model { expect_best_routes, found, graph_from }
+import ./walk_model { expect_best_routes, expect_summary_routes, found, graph_from }
 
 // The longest path, for a plan of work that has no loops.
 data Longest {}
@@ -133,7 +133,9 @@ FirstWord is Arithmetic {
 const spellings: List<Text?> = [none, "", "a", "b", "ab", "ba"]
 
 test "a route's edges are joined in order" (links: List<Link<Toll>>) {
-  expect_best_routes(graph_of(links.first_items(24)).map(at => spellings[at]), FirstWord {})
+  graph = graph_of(links.first_items(24)).map(at => spellings[at])
+  expect_best_routes(graph, FirstWord {})
+  expect_summary_routes(graph, FirstWord {}, [0, 1])
 }
 
 // Costs that round.

@@ -1,6 +1,7 @@
 // A slow reading of the rules for routes, which tries every walk. It shares no code with the
 // search.
 import path_algebra { Arithmetic, BestRoute, Cause, Graph, Route, best_route, closure }
+import path_algebra { best_summary_route, summarize }
 
 pub fn graph_from<Label: Copy + Owned>(edges: [(Str, Str, Label)]) -> Graph<Text, Label> {
   var graph = Graph<Text, Label>.new()
@@ -8,8 +9,14 @@ pub fn graph_from<Label: Copy + Owned>(edges: [(Str, Str, Label)]) -> Graph<Text
   graph
 }
 
-// The walks that a value stands for.
-pub data Question { from: Int, to: Int }
+// The walks that a value stands for. There's a boundary if it's the label of a summary's edge.
+pub data Question { from: Int, to: Int, boundary: List<Int>? = none }
+
+fn Question.allows_stop_at(self, node: Int) -> Bool { not (@boundary?.has(node) else false) }
+
+fn Question.is_answered_by(self, nodes: [Int]) -> Bool {
+  nodes.last() == @to and (@boundary is none or nodes.size > 1)
+}
 
 // Returns the nodes that a walk visits, having checked that it takes open edges that join up.
 fn stops<A: Arithmetic>(
@@ -34,7 +41,9 @@ pub fn expect_walk<A: Arithmetic>(
   question: Question,
   walk: [Size],
 ) {
-  expect stops(graph, arithmetic, question.from, walk).last() == question.to
+  nodes = stops(graph, arithmetic, question.from, walk)
+  expect question.is_answered_by(nodes)
+  for at in 1..walk.size { expect question.allows_stop_at(nodes[at]) }
 }
 
 pub fn value_of<A: Arithmetic>(graph: Graph<Int, A.Value>, arithmetic: A, walk: [Size]) -> A.Value {
@@ -52,9 +61,10 @@ pub fn simple_walks<A: Arithmetic>(
   var walks = List<List<Size>>(), unfinished: List<List<Size>> = [[]]
   while unfinished.pop() is some(walk) {
     nodes = stops(graph, arithmetic, question.from, walk)
-    if nodes.last() == question.to {
+    if question.is_answered_by(nodes) {
       walks.push(walk)
-    } else if has_no_repeats(nodes) {
+    } else if has_no_repeats(nodes)
+        and (walk.is_empty() or question.allows_stop_at(nodes[walk.size])) {
       for place, edge in graph.edges {
         if edge.from == nodes.last() and edge.label != arithmetic.no_path() {
           unfinished.push(walk + [place])
@@ -122,6 +132,33 @@ pub fn expect_best_routes<A: Arithmetic>(graph: Graph<Int, A.Value>, arithmetic:
       value = table.get(from, to) else panic("the graph has both")
       answer = best_route(graph, arithmetic, from, to)
       expect_best(graph, arithmetic, Question { from, to }, value, answer)
+    }
+  }
+}
+
+// Returns the label of a summary's edge, or `no_path` if it has none.
+pub fn label_between<A: Arithmetic>(
+  summary: Graph<Int, A.Value>,
+  arithmetic: A,
+  from: Int,
+  to: Int,
+) -> A.Value {
+  edge = summary.edges.first_where(edge => edge.from == from and edge.to == to)
+    else return arithmetic.no_path()
+  edge.label
+}
+
+pub fn expect_summary_routes<A: Arithmetic>(
+  graph: Graph<Int, A.Value>,
+  arithmetic: A,
+  boundary: [Int],
+) {
+  summary = summarize(graph, arithmetic, boundary)
+  for from in summary.nodes() {
+    for to in summary.nodes() {
+      label = label_between(summary, arithmetic, from, to)
+      answer = best_summary_route(graph, arithmetic, boundary, from, to)
+      expect_best(graph, arithmetic, Question { from, to, boundary: copy boundary }, label, answer)
     }
   }
 }

@@ -1,7 +1,8 @@
 import big { Nat }
 import path_algebra { Count, Counted, Graph, Listing, Loop, Route, Walks, closure, list_walks }
-import ./samples { Link, graph_of, node_count }
-import ./walk_model { Question, expect_cause, graph_from, simple_walks, value_of }
+import path_algebra { list_summary_walks, summarize }
+import ./samples { Link, Node, graph_of, node_count }
+import ./walk_model { Question, expect_cause, graph_from, label_between, simple_walks, value_of }
 
 fn listing(walks: [(List<Size>, u64)], has_more: Bool) -> Walks {
   routes = walks.map(((edges, worth)) => Route { edges, value: Count.of(worth) })
@@ -118,6 +119,33 @@ test "the walks bear out the table" (links: List<Link<Few>>, goes_forward: Bool,
       count = table.get(from, to) else panic("the graph has every node")
       for most in [Int(limit), Int.max_value()] {
         expect_walks(graph, Question { from, to }, count, most, list_walks(graph, from, to, most))
+      }
+    }
+  }
+}
+
+test "a summary's edge from a node to itself has the walks that leave and come back" {
+  graph = forks(way_back: 2)
+  expect list_summary_walks(graph, ["c"], "c", "c", 5) == listing([([3, 4], 2)], has_more: false)
+  expect list_summary_walks(graph, ["a"], "a", "a", 5) == :no_path
+  expect list_summary_walks(graph, ["a"], "a", "c", 5) fails :not_on_boundary("c")
+}
+
+test "the walks bear out the summary" (
+  links: List<Link<Few>>,
+  goes_forward: Bool,
+  kept: List<Node>,
+  limit: Few,
+) {
+  graph = counts_of(links.first_items(20), goes_forward)
+  boundary = kept.first_items(4).map(node => Int(node))
+  summary = summarize(graph, Counted {}, boundary)
+  for from in summary.nodes() {
+    for to in summary.nodes() {
+      count = label_between(summary, Counted {}, from, to)
+      for most in [Int(limit), Int.max_value()] {
+        answer = list_summary_walks(graph, boundary, from, to, most)
+        expect_walks(graph, Question { from, to, boundary }, count, most, answer)
       }
     }
   }
