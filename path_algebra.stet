@@ -48,6 +48,9 @@ pub trait Arithmetic {
   // The value that a loop which helps leads to, if `best_route` is to explain it and not refuse.
   internal endless_value(self) -> Self.Value? uses nothing { none }
 
+  // Whether a walk that's behind at some node can't draw level, unless it's by rounding.
+  internal keeps_every_lead(self) -> Bool uses nothing { false }
+
   // The package's proofs see an arithmetic through these two, which a caller's own leaves out. The
   // defaults give every value the same meaning, so no claim says anything about such an arithmetic.
   internal spec kind(self) -> Kind { :trivial }

@@ -54,6 +54,7 @@ pub Cheapest is Arithmetic {
   }
 
   fn endless_value(self) -> Cost? { :unbounded }
+  fn keeps_every_lead(self) -> Bool { true }
 
   spec fn kind(self) -> Kind { :min_plus }
 

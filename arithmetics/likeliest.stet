@@ -68,6 +68,8 @@ pub Likeliest is Arithmetic {
   // No probability is above 1, so a loop never helps.
   fn repeat(self, _lap: Chance) -> Chance { Chance { ln: 0.0 } }
 
+  fn keeps_every_lead(self) -> Bool { true }
+
   // Rounding breaks the laws, so the proofs only follow whether a chance is possible.
   spec fn kind(self) -> Kind { :max_min }
 

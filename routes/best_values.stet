@@ -51,7 +51,12 @@ fn best_values<A: Arithmetic>(
     if search.states[turn.node] != :waiting(turn.number) { continue }
     search.states[turn.node] = :scanned
     for link in corridor.exits[turn.node] {
-      value = arithmetic.extend(search.values[link.from], labels[link.place])
+      value = if corridor.is_backward {
+        arithmetic.extend(labels[link.place], search.values[link.from])
+      } else {
+        arithmetic.extend(search.values[link.from], labels[link.place])
+      }
+
       if not is_news(search, link.to, value, arithmetic) { continue }
 
       below = search.subtree(corridor, link.to)
@@ -59,7 +64,11 @@ fn best_values<A: Arithmetic>(
         places = trace_back(search.came_by, link.to, link.from) + [link.place]
 
         // Rounding can improve a value around a loop that's no better than staying put.
-        lap = value_along(places, labels, arithmetic)
+        lap = value_along(
+          if corridor.is_backward { places.reversed() } else { places },
+          labels,
+          arithmetic,
+        )
         if not is_better(arithmetic, lap, arithmetic.empty_path()) { continue }
         return :helping_loop(Lap { node: link.to, places })
       }

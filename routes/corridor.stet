@@ -12,6 +12,7 @@ pub type Corridor {
 
   // Nodes have the same rank if each leads to the other. No link goes to a lower rank.
   pub readonly ranks: List<Size>,
+  pub readonly is_backward: Bool = false,
 }
 
 // Returns none if no walk leads from the start to the end.
@@ -75,22 +76,45 @@ fn ranks_of(entrances: [List<Link>], finished: [Size]) -> List<Size> {
   ranks
 }
 
+// The same walks, from the end back to the start.
+pub fn Corridor.backward(self) -> Corridor {
+  links = @links.map(reversed)
+  Corridor {
+    start: @end,
+    end: @start,
+    exits: exits_of(@exits.size, links),
+    links,
+    ranks: @ranks.map(rank => @ranks.size - 1 - rank),
+    is_backward: not @is_backward,
+  }
+}
+
 pub fn Corridor.is_on_loop(self, link: Link) -> Bool { @ranks[link.from] == @ranks[link.to] }
 
-// Returns the places of the walk that has the fewest links, and then the earliest where they first
-// differ. So it visits no node twice. There has to be a walk.
+// There has to be a walk, as there is from the start, to the end, or within a rank.
 pub fn Corridor.shortest_walk(self, from: Size, to: Size) -> List<Size> {
+  @shortest_walk_by(from, to, _ => true) else panic("the caller knows that there's a walk")
+}
+
+// Returns the places of the walk that has the fewest links, and then the earliest where they first
+// differ. So it visits no node twice.
+pub fn Corridor.shortest_walk_by(
+  self,
+  from: Size,
+  to: Size,
+  may_take: fn(Link) -> Bool,
+) -> List<Size>? {
   var came_by = List<Link?>.filled(@exits.size, none), queue = Deque<Size>.of([from])
   while queue.pop_front() is some(node) {
     if node == to { return trace_back(came_by, from, to) }
     for link in @exits[node] {
-      if link.to == from or came_by[link.to] is not none { continue }
+      if link.to == from or came_by[link.to] is not none or not may_take(link) { continue }
       came_by[link.to] = link
       queue.push_back(link.to)
     }
   }
 
-  panic("the caller knows that there's a walk")
+  none
 }
 
 // Returns the places of the walk down a tree, which has the link that each node was reached by.
