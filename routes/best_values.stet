@@ -11,6 +11,7 @@ type Search<Value: Copy + Owned> {
   states: List<NodeState>,
   queue: Heap<Turn<Value>>,
   turns_given: Size,
+  now: Size,  // When the latest turn was due.
 }
 
 // A node is `stale` if a node above it in the tree has improved. That will reach it too, so it
@@ -18,7 +19,7 @@ type Search<Value: Copy + Owned> {
 type NodeState = unreached | waiting(Size) | scanned | stale
 
 // A place in the queue. It has lapsed unless its node is still waiting with this number.
-data Turn<Value> { rank: Size, value: Value?, number: Size, node: Size }
+data Turn<Value> { rank: Size, value: Value?, due: Size, number: Size, node: Size }
 
 type Searched<Value> = best(List<Value>) | helping_loop(Lap)
 
@@ -43,6 +44,7 @@ fn best_values<A: Arithmetic>(
     states: List.filled(size, :unreached),
     queue: Heap(),
     turns_given: 0,
+    now: 0,
   }
 
   search.values[corridor.start] = arithmetic.empty_path()
@@ -50,6 +52,7 @@ fn best_values<A: Arithmetic>(
   while search.queue.pop((a, b) => goes_first(arithmetic, a, b)) is some(turn) {
     if search.states[turn.node] != :waiting(turn.number) { continue }
     search.states[turn.node] = :scanned
+    search.now = turn.due
     for link in corridor.exits[turn.node] {
       value = if corridor.is_backward {
         arithmetic.extend(labels[link.place], search.values[link.from])
@@ -110,6 +113,8 @@ fn Search.subtree(self, corridor: Corridor, top: Size) -> List<Size> {
 }
 
 // If links can help, taking the best node first could take exponential time, so those go in turn.
+// A node waits longer the more exits it has, or a hub that kept improving would take up every
+// round.
 fn enqueue<A: Arithmetic>(
   edit search: Search<A.Value>,
   node: Size,
@@ -119,7 +124,8 @@ fn enqueue<A: Arithmetic>(
 ) fails Unroutable {
   rank = corridor.ranks[node]
   value: A.Value? = if rank_helps[rank] { none } else { some(search.values[node]) }
-  turn = Turn { rank, value, number: search.turns_given, node }
+  due = search.now + corridor.exits[node].size
+  turn = Turn { rank, value, due, number: search.turns_given, node }
   search.turns_given += 1
   search.states[node] = :waiting(turn.number)
   search.queue.push(turn, (a, b) => goes_first(arithmetic, a, b))
@@ -132,7 +138,7 @@ fn goes_first<A: Arithmetic>(arithmetic: A, a: Turn<A.Value>, b: Turn<A.Value>) 
     return is_better(arithmetic, one, other)
   }
 
-  a.number < b.number
+  (a.due, a.number) < (b.due, b.number)
 }
 
 // Every comparison goes through here, so none can miss an arithmetic that combines its values.

@@ -177,7 +177,25 @@ fn check_chains() {
   check_route("close chances", close, Likeliest {}, -1, "{last + 1} edges at {Chance.of(1e-300)}")
 }
 
+// Each step along a chain finds a cheaper way to a hub, which has as many exits as the chain has
+// steps.
+fn check_hub() {
+  var graph = Graph<Int, Int>.new()
+  hub = -1
+  depot = -2
+  for node in 0..corner {
+    graph.add_edge(node, hub, 0)
+    graph.add_edge(node, node + 1, -1)
+    graph.add_edge(hub, last + node, 1)
+    graph.add_edge(last + node, depot, 1)
+  }
+
+  graph.add_edge(depot, 1, last)
+  check_costs("a hub", graph, depot, "{corner + 2} edges at {3 - corner}")
+}
+
 fn main() {
   check_grids()
   check_chains()
+  check_hub()
 }
