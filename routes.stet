@@ -158,6 +158,9 @@ fn best_along<A: Arithmetic>(
   labels: [A.Value],
   arithmetic: A,
 ) -> BestRoute<A.Value> fails Unroutable {
+  // This refuses `Counted` even where the graph gives it nothing to choose between.
+  _ = is_better(arithmetic, arithmetic.empty_path(), arithmetic.empty_path())
+
   if arithmetic.endless_value() is some(endless)
       and corridor.links.first_where(link => labels[link.place] == endless) is some(link) {
     return :endless(Cause.through(corridor, link))

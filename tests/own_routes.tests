@@ -51,7 +51,8 @@ test "a loop that doesn't help is no reason to refuse" {
 
 test "an arithmetic that combines its values is refused" {
   counts = graph_from([("a", "b", 1), ("a", "b", 1)]).map(_ => Count.of(1))
-  expect best_route(counts, Counted {}, "a", "b") fails :combines_values
+  expect best_route(counts, Counted {}, "a", each("a", "b")) fails :combines_values
+  expect best_route(counts.map(_ => Count.infinite()), Counted {}, "a", "b") fails :combines_values
 
   words = graph_from([("a", "b", one_word(:a)), ("a", "b", one_word(:b))])
   expect best_route(words, Spelling { longest: 2 }, "a", "b") fails :combines_values

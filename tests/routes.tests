@@ -1,7 +1,10 @@
 import path_algebra { Capacity, Chance, Cheapest, Cost, Graph, Likeliest, Loop, Reachable, Widest }
 import path_algebra { best_route, closure }
-import ./samples { Link, graph_of, node_count }
-import ./walk_model { Question, expect_best_routes, expect_walk, found, graph_from, value_of }
+import random
+import ./samples { Link, graph_of, large_graph, node_count }
+import ./walk_model {
+  Question, expect_best_routes, expect_cause, expect_walk, found, graph_from, value_of,
+}
 
 test "the cheapest route has the fewest edges, and then the earliest" {
   graph = graph_from([
@@ -95,6 +98,30 @@ test "negative costs make routes as others do" (
 
 test "costs of any size have routes" (links: List<Link<Int>>) {
   expect_best_routes(graph_of(links.first_items(most_links)).map(Cost.of), Cheapest {})
+}
+
+// Six nodes are too few for a value to improve after much has been worked out from it.
+test "routes through a larger graph bear out the table" (seed: Int, has_refunds: Bool) {
+  var rng = random.new(seed), graph = Graph<Int, Cost>.new()
+  heights = List.filled_by(40, _ => rng.below(50))
+  for edge in large_graph(40, 110, seed).edges {
+    toll = rng.below(30) - if has_refunds { 4 } else { 0 }
+    graph.add_edge(edge.from, edge.to, Cost.of(toll + heights[edge.to] - heights[edge.from]))
+  }
+
+  table = closure(graph, Cheapest {})
+  from = graph.nodes()[0]
+  for to in graph.nodes() {
+    cost = table.get(from, to) else panic("the graph has both")
+    match best_route(graph, Cheapest {}, from, to) {
+      :no_path => expect cost == :unreachable
+      :endless(cause) => expect_cause(graph, Cheapest {}, Question { from, to }, cause, cost)
+      :found(route) => {
+        expect_walk(graph, Cheapest {}, Question { from, to }, route.edges)
+        expect route.value == cost and value_of(graph, Cheapest {}, route.edges) == cost
+      }
+    }
+  }
 }
 
 test "widest and open routes bear out the table" (links: List<Link<Label>>) {
