@@ -39,3 +39,47 @@ test "a dense graph is left for the full table" {
 
   expect remove_sparsely(graph, Set.of([0]), Reachable {}).nodes() == graph.nodes()
 }
+
+// Nothing proves that the checks on an answer are strict enough, so these give them wrong ones.
+fn triangle() -> Graph<Int, Cost> {
+  var graph = Graph<Int, Cost>.new()
+  for (from, to, cost) in [(0, 1, 1), (1, 2, 1), (1, 1, -1), (1, 1, 0), (1, 0, -5)] {
+    graph.add_edge(from, to, Cost.of(cost))
+  }
+
+  graph.add_edge(0, 2, :unreachable)
+  graph
+}
+
+test "a walk that strays, jumps or takes a closed edge is caught" {
+  expect is_open_walk(triangle(), Cheapest {}, [0, 2, 1], 0, 2)
+  wrong: List<List<Size>> = [[], [0], [1], [0, 4, 1], [5], [6]]
+  for places in wrong {
+    expect not is_open_walk(triangle(), Cheapest {}, places, 0, 2)
+  }
+}
+
+fn looping(take lap: List<Size>) -> BestRoute<Cost> {
+  :endless(:looping(Loop { way_in: [0], lap, way_out: [1] }))
+}
+
+test "a wrong value, or a cause that isn't one, is caught" {
+  expect is_true_route(triangle(), Cheapest {}, looping([2]), 0, 2)
+  wrong: List<BestRoute<Cost>> = [
+    :found(Route { edges: [0, 1], value: Cost.of(1) }),
+    :endless(:through_edge([0, 1])),
+    looping([]),
+    looping([3]),
+    looping([4]),
+  ]
+
+  for answer in wrong {
+    expect not is_true_route(triangle(), Cheapest {}, answer, 0, 2)
+  }
+}
+
+test "a walk that stays put or meets the boundary is caught" {
+  expect stay_inside(triangle(), [0, 2], [[0, 1]])
+  expect not stay_inside(triangle(), [0, 2], [[0, 1], [0, 4, 0, 1]])
+  expect not stay_inside(triangle(), [0, 2], [[]])
+}

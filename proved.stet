@@ -5,7 +5,7 @@ import ./path_algebra {
   Arithmetic, Capacity, Chance, Cheapest, Cost, Count, Counted, Graph, Likeliest, Reachable, Widest,
 }
 import ./path_algebra { arcs_of, check_laws, closure, closure_in_order, counts_have_one_form }
-import ./path_algebra { summarize }
+import ./path_algebra { best_route, best_summary_route, list_summary_walks, list_walks, summarize }
 import ./theory/costs { costs_follow_routes, has_endless_saving, has_trip, is_least_cost }
 import ./theory/counts { counts_are_exact, walks_shorter_than }
 import ./theory/first_edge { splits_by_first_edge, starting_with, staying }
@@ -279,6 +279,8 @@ fn use_each_arithmetic<Node: Key + Copy + Owned>(node: Node, tabled: Tabled) {
   counts = use_with(node, Counted {})
   _ = count_between(counts, node, node)
   _ = exact_count_between(counts, node, node, 1)
+  _ = list_walks(counts, node, node, 1)
+  _ = list_summary_walks(counts, [node], node, node, 1)
   _ = use_with(node, tabled)
 }
 
@@ -292,6 +294,8 @@ fn use_with<Node: Key + Copy + Owned, A: Arithmetic>(
   _ = in_two_orders(graph, arithmetic, [node], node, node)
   _ = whole_and_summarized(graph, arithmetic, [node], node, node)
   _ = by_first_edge(graph, arithmetic, node, node)
+  _ = best_route(graph, arithmetic, node, node)
+  _ = best_summary_route(graph, arithmetic, [node], node, node)
   _ = check_laws(arithmetic, [])
   graph
 }

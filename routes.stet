@@ -55,8 +55,14 @@ pub fn best_route<Node: Key + Copy + Owned, A: Arithmetic>(
   from: Node,
   to: Node,
 ) -> BestRoute<A.Value> fails BadNode<Node> | Unroutable {
+  claim (fails :unknown(_)) == not (graph.has_node(from) and graph.has_node(to))
+  claim if fails :unknown(node) { (node == from or node == to) and not graph.has_node(node) }
+  claim if succeeds { is_true_route(graph, arithmetic, result, from, to) }
+
   corridor = corridor_between(graph, arithmetic, from, to) else return :no_path
-  best_along(corridor, graph.edges.map(edge => edge.label), arithmetic)
+  answer = best_along(corridor, graph.edges.map(edge => edge.label), arithmetic)
+  if not is_true_route(graph, arithmetic, answer, from, to) { panic("the route is wrong") }
+  answer
 }
 
 // Lists up to `limit` of the walks that a pair's count is made of, or shows why it's infinite. They
@@ -69,8 +75,14 @@ pub fn list_walks<Node: Key + Copy + Owned>(
 ) -> Walks fails BadNode<Node> {
   require limit >= 0
 
+  claim fails == not (graph.has_node(from) and graph.has_node(to))
+  claim if fails :unknown(node) { (node == from or node == to) and not graph.has_node(node) }
+  claim if succeeds { are_true_walks(graph, result, from, to) }
+
   corridor = corridor_between(graph, Counted {}, from, to) else return :no_path
-  walks_along(corridor, graph.edges.map(edge => edge.label), limit)
+  answer = walks_along(corridor, graph.edges.map(edge => edge.label), limit)
+  if not are_true_walks(graph, answer, from, to) { panic("a walk is wrong") }
+  answer
 }
 
 // Opens the edge that `summarize` would give two boundary nodes, as `best_route` does for a pair.
@@ -83,8 +95,23 @@ pub fn best_summary_route<Node: Key + Copy + Owned, A: Arithmetic>(
   from: Node,
   to: Node,
 ) -> BestRoute<A.Value> fails BadNode<Node> | Unroutable {
+  claim (fails :unknown(_) or fails :not_on_boundary(_))
+    == not are_boundary_ends(graph, boundary, from, to)
+  claim if fails :unknown(node) {
+    (node == from or node == to or boundary.has(node)) and not graph.has_node(node)
+  }
+
+  claim if fails :not_on_boundary(node) { (node == from or node == to) and not boundary.has(node) }
+  claim if succeeds { is_true_route(graph, arithmetic, result, from, to) }
+  claim if succeeds and result is not :no_path {
+    stay_inside(graph, boundary, result.whole_walks())
+  }
+
   corridor = corridor_inside(graph, arithmetic, boundary, from, to) else return :no_path
-  best_along(corridor, graph.edges.map(edge => edge.label), arithmetic)
+  answer = best_along(corridor, graph.edges.map(edge => edge.label), arithmetic)
+  if not is_true_route(graph, arithmetic, answer, from, to) { panic("the route is wrong") }
+  if not stay_inside(graph, boundary, answer.whole_walks()) { panic("the route isn't inside") }
+  answer
 }
 
 // The same for a summary of counts, as `list_walks` does for a pair.
@@ -97,8 +124,31 @@ pub fn list_summary_walks<Node: Key + Copy + Owned>(
 ) -> Walks fails BadNode<Node> {
   require limit >= 0
 
+  claim fails == not are_boundary_ends(graph, boundary, from, to)
+  claim if fails :unknown(node) {
+    (node == from or node == to or boundary.has(node)) and not graph.has_node(node)
+  }
+
+  claim if fails :not_on_boundary(node) { (node == from or node == to) and not boundary.has(node) }
+  claim if succeeds { are_true_walks(graph, result, from, to) }
+  claim if succeeds and result is not :no_path {
+    stay_inside(graph, boundary, result.whole_walks())
+  }
+
   corridor = corridor_inside(graph, Counted {}, boundary, from, to) else return :no_path
-  walks_along(corridor, graph.edges.map(edge => edge.label), limit)
+  answer = walks_along(corridor, graph.edges.map(edge => edge.label), limit)
+  if not are_true_walks(graph, answer, from, to) { panic("a walk is wrong") }
+  if not stay_inside(graph, boundary, answer.whole_walks()) { panic("a walk isn't inside") }
+  answer
+}
+
+spec fn are_boundary_ends<Node: Key + Copy + Owned, Label: Copy + Owned>(
+  graph: Graph<Node, Label>,
+  boundary: [Node],
+  from: Node,
+  to: Node,
+) -> Bool {
+  boundary.has(from) and boundary.has(to) and every node in boundary { graph.has_node(node) }
 }
 
 fn corridor_between<Node: Key + Copy + Owned, A: Arithmetic>(
@@ -120,12 +170,21 @@ fn corridor_inside<Node: Key + Copy + Owned, A: Arithmetic>(
   from: Node,
   to: Node,
 ) -> Corridor? fails BadNode<Node> {
+  claim fails == not are_boundary_ends(graph, boundary, from, to)
+  claim if fails :unknown(node) {
+    (node == from or node == to or boundary.has(node)) and not graph.has_node(node)
+  }
+
+  claim if fails :not_on_boundary(node) { (node == from or node == to) and not boundary.has(node) }
+
   start = graph.number_of(from)
   end = graph.number_of(to)
+  if boundary.first_where(node => not graph.has_node(node)) is some(node) { fail :unknown(node) }
+  if not boundary.has(from) { fail :not_on_boundary(from) }
+  if not boundary.has(to) { fail :not_on_boundary(to) }
+
   var is_boundary = List.filled(graph.nodes().size, false)
-  for node in boundary { is_boundary[graph.number_of(node)] = true }
-  if not is_boundary[start] { fail :not_on_boundary(from) }
-  if not is_boundary[end] { fail :not_on_boundary(to) }
+  for node in boundary { is_boundary[graph.numbering.numbers[node]] = true }
 
   last_stop = graph.nodes().size
   links = open_links(graph, arithmetic)
