@@ -6,7 +6,12 @@ pub module
 
 import big { Nat }
 import ./routes/corridor { Corridor, Link, trace_back }
+import ./theory/causes { amount_of, edge_is_endless, edge_saves, finite_amount_is_cost, is_counted }
+import ./theory/causes { loop_is_endless, loop_saves }
+import ./theory/costs { has_endless_saving, is_trip }
 import ./theory/kinds { Amount, Kind }
+import ./theory/loops { has_endless_walk }
+import ./theory/routes { is_route }
 import ./theory/semiring { Semiring, every_law, no_path_laws }
 import ./theory/swap { with_detour }
 import ./theory/values { Arc, any_order, direct, has_no_repeats, is_reordering, total, via }
@@ -16,7 +21,7 @@ part graph, elimination, closure, network, summary, laws
 part routes, routes/best_values, routes/ties, routes/checks
 part arithmetics/cheapest, arithmetics/widest, arithmetics/likeliest
 part arithmetics/counted, arithmetics/reachable
-part proofs/elimination, proofs/summary
+part proofs/causes, proofs/elimination, proofs/summary
 
 // Says how the values of paths join and combine. A value stands for a whole set of walks between
 // two nodes, such as the least of their costs or how many there are.

@@ -6,6 +6,7 @@ import ./path_algebra {
 }
 import ./path_algebra { arcs_of, check_laws, closure, closure_in_order, counts_have_one_form }
 import ./path_algebra { best_route, best_summary_route, list_summary_walks, list_walks, summarize }
+import ./path_algebra { BestRoute, Walks, cause_is_endless, cause_saves }
 import ./theory/costs { costs_follow_routes, has_endless_saving, has_trip, is_least_cost }
 import ./theory/counts { counts_are_exact, walks_shorter_than }
 import ./theory/first_edge { splits_by_first_edge, starting_with, staying }
@@ -187,6 +188,35 @@ fn chance_between<Node: Key + Copy + Owned>(
   closure(graph, Likeliest {}).get(from, to)
 }
 
+// A cause is only shown where the cost is unbounded.
+fn cost_and_route<Node: Key + Copy + Owned>(
+  graph: Graph<Node, Cost>,
+  from: Node,
+  to: Node,
+) -> (Cost?, BestRoute<Cost>) {
+  claim if succeeds and result.1 is :endless(_) { result.0 == Cost.unbounded }
+
+  answer = best_route(graph, Cheapest {}, from, to)
+  proof if answer is :endless(cause) { cause_saves(graph, cause, from, to) }
+
+  (cost_between(graph, from, to), answer)
+}
+
+// A cause is only shown where the count is infinite.
+fn count_and_walks<Node: Key + Copy + Owned>(
+  graph: Graph<Node, Count>,
+  from: Node,
+  to: Node,
+  limit: Size,
+) -> (Count?, Walks) {
+  claim if succeeds and result.1 is :endless(_) { result.0 is some(count) and count.is_infinite() }
+
+  answer = list_walks(graph, from, to, limit)
+  proof if answer is :endless(cause) { cause_is_endless(graph, cause, from, to) }
+
+  (count_between(graph, from, to), answer)
+}
+
 // The checker never blames one of the exact arithmetics, whatever the samples.
 pub fn count_complaints(
   costs: [Cost],
@@ -272,14 +302,13 @@ pub fn use_int_nodes(node: Int, tabled: Tabled) { use_each_arithmetic(node, tabl
 pub fn use_text_nodes(node: Text, tabled: Tabled) { use_each_arithmetic(node, tabled) }
 
 fn use_each_arithmetic<Node: Key + Copy + Owned>(node: Node, tabled: Tabled) {
-  _ = cost_between(use_with(node, Cheapest {}), node, node)
+  _ = cost_and_route(use_with(node, Cheapest {}), node, node)
   _ = capacity_between(use_with(node, Widest {}), node, node, 1)
   _ = chance_between(use_with(node, Likeliest {}), node, node)
   _ = reaches(use_with(node, Reachable {}), node, node)
   counts = use_with(node, Counted {})
-  _ = count_between(counts, node, node)
   _ = exact_count_between(counts, node, node, 1)
-  _ = list_walks(counts, node, node, 1)
+  _ = count_and_walks(counts, node, node, 1)
   _ = list_summary_walks(counts, [node], node, node, 1)
   _ = use_with(node, tabled)
 }

@@ -285,6 +285,9 @@ fn walks_along(corridor: Corridor, labels: [Count], limit: Int) -> Walks {
 
 // Multiplying by halves keeps a long walk from working on a huge number at every edge.
 fn worth(places: [Size], labels: [Count]) -> Count {
+  claim terminates
+  decreases places.size
+
   if places.is_empty() { return Count.of(1) }
   if places is [place] { return labels[place] }
   half = places.size / 2

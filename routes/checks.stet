@@ -11,6 +11,16 @@ internal fn is_open_walk<Node: Key + Copy + Owned, A: Arithmetic>(
   from: Node,
   to: Node,
 ) -> Bool {
+  claim if result {
+    is_route(arcs_of(graph.edges, arithmetic), steps_at(graph, arithmetic, places), from, to)
+  }
+
+  claim if result {
+    every place in places {
+      place < graph.edges.size and graph.edges[place].label != arithmetic.no_path()
+    }
+  }
+
   edges = graph.edges
   if places.is_empty() { return from == to }
   places.all(place => place < edges.size and edges[place].label != arithmetic.no_path())
@@ -79,9 +89,37 @@ internal fn value_in<Node: Key + Copy + Owned, A: Arithmetic>(
   arithmetic: A,
   places: [Size],
 ) -> A.Value {
+  spec steps = steps_at(graph, arithmetic, places)
+
+  require every place in places { place < graph.edges.size }
+
+  claim arithmetic.meaning(result) == amount_of(arithmetic.semiring(), steps)
+
   var value = arithmetic.empty_path()
-  for place in places { value = arithmetic.extend(value, graph.edges[place].label) }
+  for at, place in places {
+    invariant arithmetic.meaning(value) == amount_of(arithmetic.semiring(), steps[..at])
+
+    value = arithmetic.extend(value, graph.edges[place].label)
+  }
+
   value
+}
+
+// For claims: the edges at these places, or no edges if one isn't in the graph.
+internal spec fn steps_at<Node: Key + Copy + Owned, A: Arithmetic>(
+  graph: Graph<Node, A.Value>,
+  arithmetic: A,
+  places: [Size],
+) -> [Arc<Node>] {
+  claim if every place in places { place < graph.edges.size } {
+    result.size == places.size and every at, step in result {
+      step.amount == arithmetic.meaning(graph.edges[places[at]].label)
+        and step.from == graph.edges[places[at]].from
+    }
+  }
+
+  arcs = arcs_of(graph.edges, arithmetic)
+  if every place in places { place < arcs.size } { places.map(place => arcs[place]) } else { [] }
 }
 
 // Whether each walk has an edge, and meets no boundary node on the way.

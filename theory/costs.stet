@@ -177,6 +177,23 @@ proof fn edge_is_explained<Node: Equal>(arcs: [Arc<Node>], arc: Arc<Node>) {
   }
 }
 
+pub proof fn saves_on_the_way<Node: Equal>(
+  arcs: [Arc<Node>],
+  way_in: [Arc<Node>],
+  stretch: Stretch<Node>,
+  way_out: [Arc<Node>],
+  from: Node,
+  to: Node,
+) {
+  require saves_endlessly(stretch), is_trip(arcs, stretch.steps, stretch.start, stretch.end)
+  require is_trip(arcs, way_in, from, stretch.start), is_trip(arcs, way_out, stretch.end, to)
+
+  claim has_endless_saving(arcs, from, to)
+
+  is_an_example(arcs, way_in, from, stretch.start)
+  is_an_example(arcs, way_out, stretch.end, to)
+}
+
 proof fn saves_by_itself<Node: Equal>(arcs: [Arc<Node>], stretch: Stretch<Node>) {
   require saves_endlessly(stretch), is_trip(arcs, stretch.steps, stretch.start, stretch.end)
 
