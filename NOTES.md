@@ -1,7 +1,10 @@
 # Notes
 
 ## Open questions about the spec
-None.
+- **Must a chance keep 12 digits on a path of any length?** Taken as no. On a chain of a million
+  edges of 0.9, summaries themselves differ in the 11th digit of the logarithm, by the order that
+  they add in, and they have to keep their answers. So no one value agrees with them all. A route's
+  value is its edges' logarithms added from first to last. That falls short of rule 8 on such paths.
 
 ## Rules that must always hold
 1. The value for a pair takes in every walk between them once, with its edges in order, and nothing
@@ -46,6 +49,8 @@ None.
   unbounded or infinite, it's a walk through the edge.
 - A caller's own arithmetic is refused a route if it's seen to choose neither of two values, or a
   loop between the pair is seen to help. What's off every walk between the pair doesn't matter.
+- `Counted` is refused a best route wherever there's a path. Its walks are listed instead.
+- A negative limit on walks is the caller's mistake, and panics.
 - A refusal names the first of the two ends that isn't in the graph. Failing that, it names a
   boundary node that isn't, and failing that, the first end that isn't on the boundary.
 - On a grid of 90,000 nodes or a chain of a million, a route or a loop takes no longer than about a
