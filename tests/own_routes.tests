@@ -1,7 +1,9 @@
 // Routes for arithmetics that the package doesn't know.
 import path_algebra { Arithmetic, Cheapest, Cost, Count, Counted, Graph, best_route, check_laws }
+import path_algebra { Unroutable }
 import ./samples { Link, Spelling, graph_of, one_word }
-import ./walk_model { expect_best_routes, expect_summary_routes, found, graph_from }
+import ./walk_model { Question, expect_best_routes, expect_summary_routes, expect_walk, found }
+import ./walk_model { graph_from, value_of }
 
 // The longest path, for a plan of work that has no loops.
 data Longest {}
@@ -196,4 +198,46 @@ test "a loop that only helps by the arithmetic's repeat is refused too" {
   graph = graph_from([("a", "b", 1), ("b", "b", 2), ("b", "c", 1), ("c", "c", 0)]).map(Cost.of)
   expect best_route(graph, FreeLoopsHelp {}, "a", "b") == found([0], Cost.of(1))
   expect best_route(graph, FreeLoopsHelp {}, "a", "c") fails :loop_helps
+}
+
+// Chooses the lesser value, but extends by any table at all, so it's seldom lawful. 5 is no path.
+data Erratic { sums: [[Toll; 6]; 6] }
+
+Erratic is Arithmetic {
+  Value = Toll
+
+  fn no_path(self) -> Toll { 5 }
+  fn empty_path(self) -> Toll { 2 }
+  fn extend(self, first: Toll, second: Toll) -> Toll { @sums[first][second] }
+  fn choose(self, one: Toll, other: Toll) -> Toll { min(one, other) }
+  fn repeat(self, _lap: Toll) -> Toll { 2 }
+}
+
+test "an unlawful arithmetic gets a real walk or a refusal" (
+  links: List<Link<Toll>>,
+  arithmetic: Erratic,
+) {
+  graph = graph_of(links)
+  for to in graph.nodes() {
+    answer = best_route(graph, arithmetic, 0, to) catch Unroutable(_) { continue }
+    :found(route) = answer else continue
+    expect_walk(graph, arithmetic, Question { from: 0, to }, route.edges)
+    expect route.value == value_of(graph, arithmetic, route.edges)
+  }
+}
+
+test "a better start that ends worse is refused" {
+  // Each label below 4 replaces the value so far, but 4 only leads on from 3.
+  var sums: [[Toll; 6]; 6] = [[0, 1, 2, 3, 5, 5]; 6]
+  sums[3][4] = 4
+  graph = graph_from<Toll>([
+    ("a", "b", 3),
+    ("b", "c", 4),
+    ("c", "a", 3),
+    ("a", "x", 3),
+    ("x", "y", 3),
+    ("y", "b", 1),
+  ])
+
+  expect best_route(graph, Erratic { sums }, "a", "c") fails :breaks_laws
 }
