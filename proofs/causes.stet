@@ -1,4 +1,5 @@
-// A cause that passes its check is one of those that make the table's value endless.
+// A cause that passes its check is one of those that make the table's value endless. The
+// prover could skip some steps here, which stay to show that each part is a walk of the theory's.
 
 part of path_algebra
 

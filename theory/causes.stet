@@ -1,8 +1,8 @@
 // A loop or an edge that's shown as the cause of an endless value does make it endless.
 import ./costs { Stretch, cost_of, has_endless_saving, is_trip, saves_on_the_way }
 import ./kinds { Amount }
-import ./loops { Walk, has_endless_walk, is_endless, is_infinite_step, is_step, is_walk }
-import ./routes { is_route, routes_join }
+import ./loops { has_endless_walk, is_endless, is_walk }
+import ./routes { is_route }
 import ./semiring { Semiring }
 import ./values { Arc }
 
@@ -34,15 +34,6 @@ pub proof fn loop_saves<Node: Equal>(
   require is_trip(arcs, lap, node, node), cost_of(lap) < 0
 
   claim has_endless_saving(arcs, from, to)
-
-  saves_on_the_way(
-    arcs,
-    way_in,
-    Stretch<Node> { start: node, end: node, steps: lap },
-    way_out,
-    from,
-    to,
-  )
 }
 
 pub proof fn edge_saves<Node: Equal>(arcs: [Arc<Node>], steps: [Arc<Node>], from: Node, to: Node) {
@@ -81,14 +72,6 @@ proof fn steps_make_a_walk<Node: Equal>(
 
   claim is_walk(arcs, stops, from, to)
   claim if is_endless(arcs, stops) { has_endless_walk(arcs, from, to) }
-
-  prove every i in 1..stops.size { is_step(arcs, stops[i - 1], stops[i]) } by {
-    prove steps[i - 1].from == stops[i - 1] and arcs.has(steps[i - 1])
-    unfold is_step(arcs, stops[i - 1], stops[i])
-  }
-
-  walk = Walk<Node> { stops }
-  prove is_walk(arcs, walk.stops, from, to)
 }
 
 pub proof fn loop_is_endless<Node: Equal>(
@@ -105,9 +88,9 @@ pub proof fn loop_is_endless<Node: Equal>(
 
   claim has_endless_walk(arcs, from, to)
 
-  routes_join(arcs, way_in, lap, from, node, node)
-  routes_join(arcs, way_in + lap, way_out, from, node, to)
   steps_make_a_walk(arcs, way_in + lap + way_out, from, to)
+
+  // This is the node that the walk visits twice.
   stops = stops_of(way_in + lap + way_out, from)
   prove stops[way_in.size] == node and stops[way_in.size + lap.size] == node
 }
@@ -126,7 +109,4 @@ pub proof fn edge_is_endless<Node: Equal>(
   stops = stops_of(steps, from)
   steps_make_a_walk(arcs, steps, from, to)
   prove steps[at].from == stops[at] and steps[at].to == stops[at + 1] and arcs.has(steps[at])
-  prove is_infinite_step(arcs, stops[at], stops[at + 1]) by {
-    unfold is_infinite_step(arcs, stops[at], stops[at + 1])
-  }
 }

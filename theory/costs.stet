@@ -189,9 +189,6 @@ pub proof fn saves_on_the_way<Node: Equal>(
   require is_trip(arcs, way_in, from, stretch.start), is_trip(arcs, way_out, stretch.end, to)
 
   claim has_endless_saving(arcs, from, to)
-
-  is_an_example(arcs, way_in, from, stretch.start)
-  is_an_example(arcs, way_out, stretch.end, to)
 }
 
 proof fn saves_by_itself<Node: Equal>(arcs: [Arc<Node>], stretch: Stretch<Node>) {

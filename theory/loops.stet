@@ -26,7 +26,7 @@ pub spec fn has_walk<Node: Equal>(arcs: [Arc<Node>], from: Node, to: Node) -> Bo
   any walk: Walk<Node> { is_walk(arcs, walk.stops, from, to) }
 }
 
-pub spec fn is_infinite_step<Node: Equal>(arcs: [Arc<Node>], from: Node, to: Node) -> Bool {
+spec fn is_infinite_step<Node: Equal>(arcs: [Arc<Node>], from: Node, to: Node) -> Bool {
   opaque
   any arc in arcs {
     arc.from == from and arc.to == to and arc.amount is :infinity
