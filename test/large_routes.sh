@@ -1,6 +1,6 @@
 #!/bin/sh
-# Routes on the largest graphs take about a second each. A search that had turned quadratic would take
-# hours, so a loose limit on the whole run is enough to catch one.
+# Routes on the largest graphs take about a second each. A search that had turned quadratic would
+# take hours, so a loose limit on the whole run is enough to catch one.
 set -eu
 
 work=$(mktemp -d)
