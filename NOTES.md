@@ -1,17 +1,18 @@
 # Notes
 
 ## Open questions about the spec
-- **Must a chance keep 12 digits on a path of any length?** Taken as no. On a chain of a million
-  edges of 0.9, summaries themselves differ in the 11th digit of the logarithm, by the order that
-  they add in, and they have to keep their answers. So no one value agrees with them all. A route's
-  value is its edges' logarithms added from first to last. That falls short of rule 8 on such paths.
+- **Must a lean summary leave out every edge that's needless in the usual one?** Taken as no, since
+  that would break rule 3. If a, b and c all have edges of one capacity to each other, every edge is
+  needless, and with all of them gone no node would reach another. So where edges are needless only
+  by way of each other, some stay. Those that do are no longer needless, so rule 12 holds too.
 
 ## Rules that must always hold
 1. The value for a pair takes in every walk between them once, with its edges in order, and nothing
    else.
 2. With lawful, exact operations, the table is the same in any elimination order. 128 bits is enough
    for a cost, so it's no breach that a larger sum panics in one order and isn't met in another.
-3. Removing interior nodes never changes the value between two boundary nodes.
+3. Removing interior nodes never changes the value between two boundary nodes, whether the summary is
+   the usual one or lean.
 4. A count is infinite exactly when a loop lies on some walk between the pair. A count that is only
    very large is exact. An edge that's labeled infinite counts as a loop.
 5. A cost never wraps or saturates, and a path that exists is never reported as missing because its
@@ -22,8 +23,11 @@
    no boundary node on the way.
 8. It bears out the table's value, or the label of the summary's edge: a route has that value, a
    count's full list adds up to it, and a loop makes it endless. The logarithms of chances need only
-   agree to 12 digits, but rounding never loses a route.
-9. The answer is "no path" or "endless" exactly when the table or the summary says so.
+   agree to 12 digits, or to fewer on a very long path, but rounding never loses a route.
+9. The answer is "no path" or "endless" exactly when the table or the usual summary says so.
+10. Each edge of a lean summary is an edge of the usual one, with the same label.
+11. An edge that's left out of a lean summary was needless in the usual one.
+12. A lean summary has no needless edge of its own.
 
 ## Other rules
 - Staying put is a path, and a walk may visit a node twice.
@@ -55,3 +59,12 @@
   boundary node that isn't, and failing that, the first end that isn't on the boundary.
 - On a grid of 90,000 nodes or a chain of a million, a route or a loop takes no longer than about a
   summary does. Listing a few walks takes no longer for there being many more.
+- An edge between two different nodes is needless if the summary has a detour that's at least as
+  good: two edges by way of a third node, whose value is what choosing between it and the label
+  gives. Chances that tie but for rounding may go either way.
+- An edge from a node to itself is needless if its `repeat` is `empty_path`.
+- A lean summary is refused as the usual one is. It has all of that one's nodes, and keeps the order
+  of its nodes and edges. The same question always gets the same answer.
+- If the needless edges can all be left out one at a time, each while it still has a detour, then
+  they all are, whatever order the graph was built in.
+- With a boundary of 200 nodes, a lean summary takes at most about a second longer than the usual.
