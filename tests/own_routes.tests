@@ -6,9 +6,9 @@ import ./walk_model { Question, expect_best_routes, expect_summary_routes, expec
 import ./walk_model { graph_from, value_of }
 
 // The longest path, for a plan of work that has no loops.
-data Longest {}
+pub data Longest {}
 
-Longest is Arithmetic {
+pub Longest is Arithmetic {
   Value = Int?
 
   fn no_path(self) -> Int? { none }
@@ -116,9 +116,9 @@ test "a full tank has the first of its best routes" (links: List<Link<Toll>>) {
 
 // The shortest word that a walk spells, and then the first in the alphabet. `extend` doesn't
 // commute.
-data FirstWord {}
+pub data FirstWord {}
 
-FirstWord is Arithmetic {
+pub FirstWord is Arithmetic {
   Value = Text?
 
   fn no_path(self) -> Text? { none }
@@ -133,7 +133,7 @@ FirstWord is Arithmetic {
   fn repeat(self, _lap: Text?) -> Text? { "" }
 }
 
-const spellings: List<Text?> = [none, "", "a", "b", "ab", "ba"]
+pub const spellings: List<Text?> = [none, "", "a", "b", "ab", "ba"]
 
 test "a route's edges are joined in order" (links: List<Link<Toll>>) {
   graph = graph_of(links.first_items(24)).map(at => spellings[at])
@@ -179,9 +179,9 @@ test "an improvement that's lost to rounding doesn't lose the nodes beyond it" {
 }
 
 // The cheapest, but any loop of cost 0 is called unbounded. That obeys the laws.
-data FreeLoopsHelp {}
+pub data FreeLoopsHelp {}
 
-FreeLoopsHelp is Arithmetic {
+pub FreeLoopsHelp is Arithmetic {
   Value = Cost
 
   fn no_path(self) -> Cost { :unreachable }
