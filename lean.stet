@@ -22,14 +22,75 @@ fn without_needless_edges<Node: Key + Copy + Owned, A: Arithmetic>(
   arithmetic: A,
 ) -> Graph<Node, A.Value> {
   index = index_of(summary)
+  var is_kept = List.filled(summary.edges.size, true)
+  is_spare = List.filled_by(is_kept.size, place => is_needless(place, index, is_kept, arithmetic))
 
   // Edges go one at a time, so that each leaves a detour behind.
-  var is_kept = List.filled(summary.edges.size, true)
-  for place in reverse 0..summary.edges.size {
-    if is_needless(place, index, is_kept, arithmetic) { is_kept[place] = false }
+  for place in reverse detours_first(index, is_spare, arithmetic) {
+    if is_spare[place] and is_needless(place, index, is_kept, arithmetic) { is_kept[place] = false }
   }
 
   Graph { numbering: summary.numbering, edges: kept_items(summary.edges, is_kept) }
+}
+
+// Lists each edge's place. Those that aren't spare come first, and as far as possible, each of the
+// others comes after both edges of a detour that's as good. If they're then left out from last to
+// first, none has to stay just because its detours went before it.
+fn detours_first<A: Arithmetic>(
+  index: EdgeIndex<A.Value>,
+  is_spare: [Bool],
+  arithmetic: A,
+) -> List<Size> {
+  var order = List<Size>(), stages = List.filled(is_spare.size, Stage.waiting)
+  for place in 0..is_spare.size {
+    if not is_spare[place] { enlist(edit order, edit stages, place) }
+  }
+
+  var first_waiting = 0
+  for turn in 0..is_spare.size {
+    // The waiting edges are only needless by way of each other, so one has to go first.
+    if turn == order.size {
+      while stages[first_waiting] is not :waiting { first_waiting += 1 }
+      enlist(edit order, edit stages, first_waiting)
+    }
+
+    stages[order[turn]] = :usable
+    for place in outdone_through(order[turn], index, stages, arithmetic) {
+      enlist(edit order, edit stages, place)
+    }
+  }
+
+  order
+}
+
+// An edge is `usable` in detours once its turn in the list has come.
+type Stage = waiting | listed | usable
+
+fn enlist(edit order: List<Size>, edit stages: [Stage], place: Size) {
+  stages[place] = :listed
+  order.push(place)
+}
+
+// Returns the waiting edges that are no better than a detour along `leg` and another usable edge.
+fn outdone_through<A: Arithmetic>(
+  leg: Size,
+  index: EdgeIndex<A.Value>,
+  stages: [Stage],
+  arithmetic: A,
+) -> List<Size> {
+  edge = index.edges[leg]
+  var outdone = List<Size>()
+  for (place, second) in meeting(index.leaving[edge.from], index.leaving[edge.to]) {
+    if stages[place] is not :waiting or stages[second] is not :usable { continue }
+    if is_outdone(place, leg, second, index, arithmetic) { outdone.push(place) }
+  }
+
+  for (place, first) in meeting(index.entering[edge.to], index.entering[edge.from]) {
+    if stages[place] is not :waiting or stages[first] is not :usable { continue }
+    if is_outdone(place, first, leg, index, arithmetic) { outdone.push(place) }
+  }
+
+  outdone
 }
 
 fn kept_items<Item: Copy + Owned>(items: [Item], is_kept: [Bool]) -> List<Item> {
@@ -81,10 +142,20 @@ fn is_needless<A: Arithmetic>(
   }
 
   meeting(index.leaving[edge.from], index.entering[edge.to]).any(((first, second)) => {
-    if not is_kept[first] or not is_kept[second] { return false }
-    detour = arithmetic.extend(index.edges[first].label, index.edges[second].label)
-    arithmetic.choose(detour, edge.label) == detour
+    is_kept[first] and is_kept[second] and is_outdone(place, first, second, index, arithmetic)
   })
+}
+
+// Whether the detour along `first` and `second` is at least as good as the edge at `place`.
+fn is_outdone<A: Arithmetic>(
+  place: Size,
+  first: Size,
+  second: Size,
+  index: EdgeIndex<A.Value>,
+  arithmetic: A,
+) -> Bool {
+  detour = arithmetic.extend(index.edges[first].label, index.edges[second].label)
+  arithmetic.choose(detour, index.edges[place].label) == detour
 }
 
 // For each node that both maps have, returns its edge from each. It goes through the smaller map,

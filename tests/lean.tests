@@ -1,6 +1,7 @@
 import path_algebra { Arithmetic, Capacity, Chance, Cheapest, Cost, Count, Counted, Edge, Graph }
 import path_algebra { Likeliest, Reachable, UnknownNode, Widest, closure, summarize }
 import path_algebra { summarize_lean }
+import random
 import ./own_routes { FirstWord, FreeLoopsHelp, Longest, spellings }
 import ./samples { Letter, Link, Node, Spelling, graph_of, large_graph, one_word }
 import ./walk_model { graph_from }
@@ -41,6 +42,15 @@ const shortcuts: List<(Str, Str, Int)> = [
 test "an edge goes although its detours do too" {
   expect lean_edges(graph_from(shortcuts).map(Cost.of), Cheapest {})
     == [("a", "b", Cost.of(1)), ("b", "c", Cost.of(2)), ("c", "d", Cost.of(3))]
+}
+
+test "it goes whatever order the graph was built in" (seed: Int) {
+  var edges = copy shortcuts, rng = random.new(seed)
+  rng.shuffle(edit edges)
+  expect lean_edges(graph_from(edges).map(Cost.of), Cheapest {})
+      .map(((from, to, _)) => "{from}{to}")
+      .sorted()
+    == ["ab", "bc", "cd"]
 }
 
 test "a capacity goes if a detour is as wide" {
@@ -124,6 +134,16 @@ fn is_needless_among<A: Arithmetic>(
   false
 }
 
+// Whether the needless edges can all be left out one at a time. It tries putting them back.
+fn can_all_go<A: Arithmetic>(edges: [Edge<Int, A.Value>], arithmetic: A) -> Bool {
+  var back = edges.filter(edge => not is_needless_among(edges, edge, arithmetic))
+  loop {
+    more = edges.filter(edge => back.has(edge) or is_needless_among(back, edge, arithmetic))
+    if more.size == back.size { return back.size == edges.size }
+    back = more
+  }
+}
+
 fn expect_lean<A: Arithmetic>(
   graph: Graph<Int, A.Value>,
   arithmetic: A,
@@ -141,6 +161,10 @@ fn expect_lean<A: Arithmetic>(
     } else {
       expect is_needless_among(usual.edges, edge, arithmetic)
     }
+  }
+
+  if can_all_go(usual.edges, arithmetic) {
+    expect lean.edges.all(edge => not is_needless_among(usual.edges, edge, arithmetic))
   }
 
   before = closure(graph, arithmetic)

@@ -1,0 +1,10 @@
+#!/bin/sh
+# Each lean summary takes about half a second longer than the usual one. Work that had grown by
+# another factor of the boundary's size would take far longer than this loose limit on the whole run.
+set -eu
+
+work=$(mktemp -d)
+trap 'rm -rf "$work"' EXIT
+
+stet build tests/large_lean.stet -o "$work/large_lean"
+timeout 300 "$work/large_lean"

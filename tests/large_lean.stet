@@ -1,0 +1,127 @@
+// Asks for lean summaries with large boundaries, and prints how much longer each took than the
+// usual one. test/large_lean.sh builds and runs it.
+import path_algebra { Arithmetic, Capacity, Chance, Cheapest, Cost, Count, Counted, Graph }
+import path_algebra { Likeliest, Reachable, Widest, closure, summarize, summarize_lean }
+import random
+
+const size = 200
+
+// An edge from each node to each other, added in a shuffled order. `label` is given its ends.
+fn complete(label: fn(Int, Int) -> Int) -> Graph<Int, Int> {
+  var pairs = List.filled_by(size * size, at => (at / size, at % size)), rng = random.new(1)
+  rng.shuffle(edit pairs)
+  var graph = Graph<Int, Int>.new()
+  for (from, to) in pairs {
+    if from != to { graph.add_edge(from, to, label(from, to)) }
+  }
+
+  graph
+}
+
+// Two-way streets between 2,500 corners, with labels from 1 to 100.
+fn streets() -> Graph<Int, Int> {
+  var graph = Graph<Int, Int>.new(), rng = random.new(1)
+  for node in 0..2500 {
+    for (next, exists) in [(node + 1, node % 50 < 49), (node + 50, node < 2450)] {
+      if not exists { continue }
+      graph.add_edge(node, next, 1 + rng.below(100))
+      graph.add_edge(next, node, 1 + rng.below(100))
+    }
+  }
+
+  graph
+}
+
+fn is_on_rim(corner: Int) -> Bool { corner % 50 is 0 | 49 or corner / 50 is 0 | 49 }
+
+data WrongSummary { job: Text }
+
+fn timed_lean<A: Arithmetic>(
+  job: Str,
+  graph: Graph<Int, A.Value>,
+  arithmetic: A,
+  boundary: [Int],
+) -> Graph<Int, A.Value> {
+  start = Clock.monotonic()
+  usual = summarize(graph, arithmetic, boundary)
+  between = Clock.monotonic()
+  lean = summarize_lean(graph, arithmetic, boundary)
+  extra = (Clock.monotonic() - between) - (between - start)
+  Console.print("{job}: {lean.edges.size} of {usual.edges.size} edges, {extra.ms()} ms longer")
+  lean
+}
+
+fn check_values<A: Arithmetic>(
+  job: Str,
+  graph: Graph<Int, A.Value>,
+  arithmetic: A,
+  boundary: [Int],
+  is_same: fn(A.Value, A.Value) -> Bool,
+) {
+  before = closure(summarize(graph, arithmetic, boundary), arithmetic)
+  after = closure(timed_lean(job, graph, arithmetic, boundary), arithmetic)
+  for from in boundary {
+    for to in boundary {
+      if not ((before.get(from, to), after.get(from, to)) is (some(a), some(b)) and is_same(a, b)) {
+        fail WrongSummary { job }
+      }
+    }
+  }
+}
+
+fn check_each_arithmetic(name: Str, graph: Graph<Int, Int>, boundary: [Int]) {
+  check_values("{name}, cheapest", graph.map(Cost.of), Cheapest {}, boundary, (a, b) => a == b)
+  check_values("{name}, reachable", graph.map(_ => true), Reachable {}, boundary, (a, b) => a == b)
+
+  widths = graph.map(label => Capacity.of(label + 1))
+  check_values("{name}, widest", widths, Widest {}, boundary, (a, b) => a == b)
+
+  counts = graph.map(label => Count.of(u64(label + 1)))
+  check_values("{name}, counted", counts, Counted {}, boundary, (a, b) => a == b)
+
+  chances = graph.map(label => Chance.of(1.0 / F64(label + 1)))
+  check_values("{name}, likeliest", chances, Likeliest {}, boundary, (a, b) => {
+    a == b or a.ln.is_near(b.ln, 1e-12)
+  })
+}
+
+// Only the edges between neighbors on the line are needed.
+fn check_line() {
+  costs = complete((from, to) => (from - to).abs()).map(Cost.of)
+  edges = timed_lean("a line", costs, Cheapest {}, costs.nodes()).edges
+  if edges.size != 398 or edges.any(edge => edge.label != Cost.of(1)) {
+    fail WrongSummary { job: "a line" }
+  }
+}
+
+// This boundary is too large for a table, and for trying every two edges that meet at the hub.
+fn check_wheel() {
+  var wheel = Graph<Int, Cost>.new()
+  for spoke in 1..=300_000 {
+    wheel.add_edge(0, spoke, Cost.of(1))
+    wheel.add_edge(spoke, 0, Cost.of(1))
+    wheel.add_edge(spoke, spoke % 300_000 + 1, Cost.of(2))
+  }
+
+  edges = timed_lean("a wheel", wheel, Cheapest {}, wheel.nodes()).edges
+  if edges.size != 600_000 or edges.any(edge => edge.label != Cost.of(1)) {
+    fail WrongSummary { job: "a wheel" }
+  }
+}
+
+fn main() {
+  check_line()
+  check_wheel()
+
+  grid = streets()
+  check_each_arithmetic("streets", grid, grid.nodes().filter(is_on_rim))
+
+  everyone = List.filled_by(size, node => node)
+  check_each_arithmetic("all free", complete((_, _) => 0), everyone)
+  check_each_arithmetic("all equal", complete((_, _) => 1), everyone)
+  check_each_arithmetic(
+    "mixed",
+    complete((from, to) => (from * 7919 + to * to * 31) % 1000),
+    everyone,
+  )
+}
