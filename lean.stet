@@ -23,7 +23,10 @@ fn without_needless_edges<Node: Key + Copy + Owned, A: Arithmetic>(
 ) -> Graph<Node, A.Value> {
   index = index_of(summary)
   var is_kept = List.filled(summary.edges.size, true)
-  is_spare = List.filled_by(is_kept.size, place => is_needless(place, index, is_kept, arithmetic))
+  var is_spare = List.filled(summary.edges.size, false)
+  is_spare.parallel_each((place, edit spare) => {
+    spare = is_needless(place, index, is_kept, arithmetic)
+  })
 
   // Edges go one at a time, so that each leaves a detour behind.
   for place in reverse detours_first(index, is_spare, arithmetic) {
@@ -154,8 +157,8 @@ fn is_outdone<A: Arithmetic>(
   index: EdgeIndex<A.Value>,
   arithmetic: A,
 ) -> Bool {
-  detour = arithmetic.extend(index.edges[first].label, index.edges[second].label)
-  arithmetic.choose(detour, index.edges[place].label) == detour
+  edges = index.edges
+  arithmetic.is_detour_as_good(edges[first].label, edges[second].label, edges[place].label)
 }
 
 // For each node that both maps have, returns its edge from each. It goes through the smaller map,

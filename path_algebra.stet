@@ -56,6 +56,17 @@ pub trait Arithmetic {
   // Whether a walk that's behind at some node can't draw level, unless it's by rounding.
   internal keeps_every_lead(self) -> Bool uses nothing { false }
 
+  // Whether going along `first` and then `second` is at least as good as an edge with `label`.
+  internal is_detour_as_good(
+    self,
+    first: Self.Value,
+    second: Self.Value,
+    label: Self.Value,
+  ) -> Bool uses nothing {
+    detour = @extend(first, second)
+    @choose(detour, label) == detour
+  }
+
   // The package's proofs see an arithmetic through these two, which a caller's own leaves out. The
   // defaults give every value the same meaning, so no claim says anything about such an arithmetic.
   internal spec kind(self) -> Kind { :trivial }

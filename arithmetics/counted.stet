@@ -71,6 +71,12 @@ pub Counted is Arithmetic {
     if lap.is_zero() { Count.of(1) } else { Count.infinite() }
   }
 
+  // Only an infinite count is unchanged by more walks, so large ones needn't be multiplied to tell.
+  fn is_detour_as_good(self, first: Count, second: Count, label: Count) -> Bool {
+    if label.is_zero() { return true }
+    (first.is_infinite() and not second.is_zero()) or (second.is_infinite() and not first.is_zero())
+  }
+
   spec fn kind(self) -> Kind { :counting }
 
   spec fn meaning(self, count: Count) -> Amount {

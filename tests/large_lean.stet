@@ -3,6 +3,7 @@
 import path_algebra { Arithmetic, Capacity, Chance, Cheapest, Cost, Count, Counted, Graph }
 import path_algebra { Likeliest, Reachable, Widest, closure, summarize, summarize_lean }
 import random
+import ../demo/itinerary { Itinerary, Trip }
 
 const size = 200
 
@@ -109,8 +110,30 @@ fn check_wheel() {
   }
 }
 
+// All walks pass through one chain of doubled edges, so every count has some 6,000 digits.
+fn check_huge_counts() {
+  var graph = Graph<Int, Count>.new()
+  for node in size..20_000 { graph.add_edge(node, node + 1, Count.of(2)) }
+  for node in 0..size {
+    graph.add_edge(node, size, Count.of(1))
+    graph.add_edge(20_000, node, Count.of(1))
+  }
+
+  lean = timed_lean("huge counts", graph, Counted {}, List.filled_by(size, node => node))
+  if lean.edges.size != size * size { fail WrongSummary { job: "huge counts" } }
+}
+
+// A caller's own arithmetic, whose values are lists. It prefers fewer roads, so every edge stays.
+fn check_trips() {
+  trips = complete((from, to) => (from - to).abs()).map(toll => Trip.along("road {toll}", toll))
+  lean = timed_lean("trips", trips, Itinerary {}, trips.nodes())
+  if lean.edges.size != 39_800 { fail WrongSummary { job: "trips" } }
+}
+
 fn main() {
   check_line()
+  check_trips()
+  check_huge_counts()
   check_wheel()
 
   grid = streets()
