@@ -30,6 +30,7 @@ pub fn summarize<Node: Key + Copy + Owned, A: Arithmetic>(
   }
 
   claim if succeeds { keeps_values(result, graph, arithmetic) }
+  claim if succeeds { has_no_parallels(result.edges) }
 
   if boundary.first_where(node => not graph.has_node(node)) is some(node) {
     fail UnknownNode { node }
@@ -52,6 +53,17 @@ internal spec fn keeps_values<Node: Key + Copy + Owned, A: Arithmetic>(
   }
 }
 
+// For claims: there's at most one edge from each node to each.
+internal spec fn has_no_parallels<Node: Equal, Label>(edges: [Edge<Node, Label>]) -> Bool {
+  every i in 0..edges.size {
+    every j in 0..i { edges[i].from != edges[j].from or edges[i].to != edges[j].to }
+  }
+}
+
+spec fn has_no_edge<Node: Equal, Label>(edges: [Edge<Node, Label>], from: Node, to: Node) -> Bool {
+  every edge in edges { edge.from != from or edge.to != to }
+}
+
 // Removes nodes that aren't to be kept, until a full table would be quicker for the rest of them.
 fn remove_sparsely<Node: Key + Copy + Owned, A: Arithmetic>(
   graph: Graph<Node, A.Value>,
@@ -67,6 +79,7 @@ fn remove_sparsely<Node: Key + Copy + Owned, A: Arithmetic>(
   }
 
   claim keeps_values(result, graph, arithmetic)
+  claim has_no_parallels(result.edges)
 
   nodes = graph.nodes()
   spec arcs = arcs_of(graph.edges, arithmetic)
@@ -115,6 +128,7 @@ fn add_links<Node: Key + Copy + Owned, A: Arithmetic>(
   }
 
   claim identical(graph.numbering, old graph.numbering)
+  claim has_no_parallels(graph.edges)
   claim every i in 0..nodes.size {
     every j in 0..nodes.size {
       direct_between(graph, arithmetic, nodes[i], nodes[j]) == link(arithmetic, network, i, j)
@@ -125,6 +139,11 @@ fn add_links<Node: Key + Copy + Owned, A: Arithmetic>(
   proof no_path_laws(arithmetic.semiring())
   for from, leaving in network.leaving {
     invariant identical(graph.numbering, old graph.numbering)
+    invariant has_no_parallels(graph.edges)
+    invariant every i in from..nodes.size {
+      every j in 0..nodes.size { has_no_edge(graph.edges, nodes[i], nodes[j]) }
+    }
+
     invariant every i in 0..nodes.size {
       every j in 0..nodes.size {
         direct_between(graph, arithmetic, nodes[i], nodes[j])
@@ -134,6 +153,13 @@ fn add_links<Node: Key + Copy + Owned, A: Arithmetic>(
 
     for to, value in leaving {
       invariant identical(graph.numbering, old graph.numbering)
+      invariant has_no_parallels(graph.edges)
+      invariant every i in from..nodes.size {
+        every j in 0..nodes.size {
+          if i > from or _rest.has(j) { has_no_edge(graph.edges, nodes[i], nodes[j]) }
+        }
+      }
+
       invariant every i in 0..nodes.size {
         every j in 0..nodes.size {
           direct_between(graph, arithmetic, nodes[i], nodes[j])
@@ -162,6 +188,7 @@ fn remove_densely<Node: Key + Copy + Owned, A: Arithmetic>(
   }
 
   claim keeps_values(result, old graph, arithmetic)
+  claim if has_no_parallels((old graph).edges) { has_no_parallels(result.edges) }
 
   // The boundary alone may be too large for a table.
   if graph.nodes().all(node => kept.has(node)) { return graph }
@@ -187,6 +214,7 @@ fn add_cells<Node: Key + Copy + Owned, A: Arithmetic>(
   proved require graph.edges.size == 0 and is_square(rows, numbering.nodes.size)
   proved require every node in graph.nodes() { numbering.numbers.has(node) }
   claim identical(graph.numbering, old graph.numbering)
+  claim has_no_parallels(graph.edges)
   claim every from in own {
     every to in own {
       direct_between(graph, arithmetic, from, to)
@@ -202,6 +230,13 @@ fn add_cells<Node: Key + Copy + Owned, A: Arithmetic>(
     invariant identical(graph.numbering, old graph.numbering)
 
     for to in 0..nodes.size {
+      invariant has_no_parallels(graph.edges)
+      invariant every i in from..nodes.size {
+        every j in 0..nodes.size {
+          if i > from or j >= to { has_no_edge(graph.edges, nodes[i], nodes[j]) }
+        }
+      }
+
       invariant every i in 0..nodes.size {
         every j in 0..nodes.size {
           direct_between(graph, arithmetic, nodes[i], nodes[j])
@@ -228,6 +263,9 @@ fn add_path<Node: Key + Copy + Owned, A: Arithmetic>(
 ) {
   proved require graph.has_node(from) and graph.has_node(to)
   claim identical(graph.numbering, old graph.numbering)
+  claim identical(graph.edges, old graph.edges)
+    or identical(graph.edges, old graph.edges + [Edge { from, to, label: value }])
+
   claim every a: Node {
     every b: Node {
       direct_between(graph, arithmetic, a, b)
