@@ -14,6 +14,9 @@ pub fn summarize_lean<Node: Key + Copy + Owned, A: Arithmetic>(
   arithmetic: A,
   boundary: [Node],
 ) -> Graph<Node, A.Value> fails UnknownNode<Node> {
+  claim succeeds == every node in boundary { graph.has_node(node) }
+  claim if fails UnknownNode { node } { boundary.has(node) and not graph.has_node(node) }
+
   without_needless_edges(summarize(graph, arithmetic, boundary), arithmetic)
 }
 
@@ -21,6 +24,9 @@ fn without_needless_edges<Node: Key + Copy + Owned, A: Arithmetic>(
   summary: Graph<Node, A.Value>,
   arithmetic: A,
 ) -> Graph<Node, A.Value> {
+  proved require has_no_parallels(summary.edges)
+  claim is_lean_form(result, summary, arithmetic)
+
   index = index_of(summary)
   var is_kept = List.filled(summary.edges.size, true)
   var is_spare = List.filled(summary.edges.size, false)
@@ -28,12 +34,27 @@ fn without_needless_edges<Node: Key + Copy + Owned, A: Arithmetic>(
     spare = is_needless(place, index, is_kept, arithmetic)
   })
 
+  prove every place in 0..is_spare.size {
+    is_spare[place] == is_needless_at(index.edges, is_kept, place, arithmetic)
+  }
+
+  spec all = is_kept
+
   // Edges go one at a time, so that each leaves a detour behind.
-  for place in reverse detours_first(index, is_spare, arithmetic) {
+  order = detours_first(index, is_spare, arithmetic)
+  for turn, place in reverse order {
+    invariant is_kept.size == is_spare.size
+    invariant every gone in 0..is_kept.size { is_kept[gone] or is_spare[gone] }
+    invariant every done in order[turn..] {
+      not (is_kept[done] and is_needless_at(index.edges, is_kept, done, arithmetic))
+    }
+
     if is_spare[place] and is_needless(place, index, is_kept, arithmetic) { is_kept[place] = false }
   }
 
-  Graph { numbering: summary.numbering, edges: kept_items(summary.edges, is_kept) }
+  lean = Graph { numbering: summary.numbering, edges: kept_items(summary.edges, is_kept) }
+  proof kept_edges_are_lean(lean, summary, index.edges, all, is_kept, arithmetic)
+  lean
 }
 
 // Lists each edge's place. Those that aren't spare come first, and as far as possible, each of the
@@ -44,23 +65,38 @@ fn detours_first<A: Arithmetic>(
   is_spare: [Bool],
   arithmetic: A,
 ) -> List<Size> {
+  claim every place in 0..is_spare.size { result.has(place) }
+  claim every place in result { place < is_spare.size }
+
   var order = List<Size>(), stages = List.filled(is_spare.size, Stage.waiting)
   for place in 0..is_spare.size {
+    invariant stages.size == is_spare.size and is_listing(order, stages)
+
     if not is_spare[place] { enlist(edit order, edit stages, place) }
   }
 
-  var first_waiting = 0
-  for turn in 0..is_spare.size {
-    // The waiting edges are only needless by way of each other, so one has to go first.
-    if turn == order.size {
-      while stages[first_waiting] is not :waiting { first_waiting += 1 }
-      enlist(edit order, edit stages, first_waiting)
+  var turn = 0
+  for next in 0..is_spare.size {
+    invariant stages.size == is_spare.size and is_listing(order, stages)
+    invariant every place in 0..next { stages[place] is not :waiting }
+
+    while turn < order.size {
+      invariant stages.size == is_spare.size and is_listing(order, stages)
+      invariant every place in 0..next { stages[place] is not :waiting }
+
+      stages[order[turn]] = :usable
+      for place in outdone_through(order[turn], index, stages, arithmetic) {
+        invariant stages.size == is_spare.size and is_listing(order, stages)
+        invariant every done in 0..next { stages[done] is not :waiting }
+
+        enlist(edit order, edit stages, place)
+      }
+
+      turn += 1
     }
 
-    stages[order[turn]] = :usable
-    for place in outdone_through(order[turn], index, stages, arithmetic) {
-      enlist(edit order, edit stages, place)
-    }
+    // Any edges that still wait are only needless by way of each other, so one has to go first.
+    if stages[next] is :waiting { enlist(edit order, edit stages, next) }
   }
 
   order
@@ -97,8 +133,12 @@ fn outdone_through<A: Arithmetic>(
 }
 
 fn kept_items<Item: Copy + Owned>(items: [Item], is_kept: [Bool]) -> List<Item> {
+  claim identical(result, kept_of(items, is_kept))
+
   var kept = List<Item>()
   for place, item in items {
+    invariant identical(kept, kept_of(items[..place], is_kept))
+
     if is_kept[place] { kept.push(item) }
   }
 
@@ -112,10 +152,14 @@ type EdgeIndex<Value: Copy + Owned> {
   leaving: List<Map<Size, Size>>,
   entering: List<Map<Size, Size>>,
 }
+  claim finds_edges(@leaving, @entering, @edges)
 
 fn index_of<Node: Key + Copy + Owned, Value: Copy + Owned>(
   summary: Graph<Node, Value>,
 ) -> EdgeIndex<Value> {
+  proved require has_no_parallels(summary.edges)
+  claim is_renumbering(result.edges, summary)
+
   edges = summary.edges.map(edge => Edge<Size, Value> {
     from: summary.numbering.numbers[edge.from],
     to: summary.numbering.numbers[edge.to],
@@ -123,7 +167,11 @@ fn index_of<Node: Key + Copy + Owned, Value: Copy + Owned>(
   })
 
   var leaving = List.filled(summary.nodes().size, Map<Size, Size>()), entering = copy leaving
+  prove has_no_parallels(edges)
   for place, edge in edges {
+    invariant leaving.size == summary.nodes().size and entering.size == leaving.size
+    invariant finds_edges(leaving, entering, edges[..place])
+
     if edge.from == edge.to { continue }
     leaving[edge.from][edge.to] = place
     entering[edge.to][edge.from] = place
@@ -139,6 +187,9 @@ fn is_needless<A: Arithmetic>(
   is_kept: [Bool],
   arithmetic: A,
 ) -> Bool {
+  proved require is_kept.size == index.edges.size
+  claim result == is_needless_at(index.edges, is_kept, place, arithmetic)
+
   edge = index.edges[place]
   if edge.from == edge.to {
     return arithmetic.repeat(edge.label) == arithmetic.empty_path()
@@ -164,6 +215,14 @@ fn is_outdone<A: Arithmetic>(
 // For each node that both maps have, returns its edge from each. It goes through the smaller map,
 // so that a hub's edges aren't all read for each one of them.
 fn meeting(ones: Map<Size, Size>, others: Map<Size, Size>) -> List<(Size, Size)> {
+  claim every node, one in ones {
+    if others.get(node) is some(other) { result.has((one, other)) }
+  }
+
+  claim every pair in result {
+    any node, one in ones { one == pair.0 and others.get(node) == pair.1 }
+  }
+
   if ones.size <= others.size {
     ones.filter_map((node, one) => (one, try others.get(node)))
   } else {

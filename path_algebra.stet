@@ -9,6 +9,7 @@ import ./routes/corridor { Corridor, Link, trace_back }
 import ./theory/causes { amount_of, edge_is_endless, edge_saves, finite_amount_is_cost, is_counted }
 import ./theory/causes { loop_is_endless, loop_saves }
 import ./theory/costs { has_endless_saving, is_trip }
+import ./theory/detours { is_kept_at, kept_of }
 import ./theory/kinds { Amount, Kind }
 import ./theory/loops { has_endless_walk }
 import ./theory/routes { is_route }
@@ -21,7 +22,7 @@ part graph, elimination, closure, network, summary, lean, laws
 part routes, routes/best_values, routes/ties, routes/checks
 part arithmetics/cheapest, arithmetics/widest, arithmetics/likeliest
 part arithmetics/counted, arithmetics/reachable
-part proofs/causes, proofs/elimination, proofs/summary
+part proofs/causes, proofs/elimination, proofs/lean, proofs/summary
 
 // Says how the values of paths join and combine. A value stands for a whole set of walks between
 // two nodes, such as the least of their costs or how many there are.
@@ -63,6 +64,8 @@ pub trait Arithmetic {
     second: Self.Value,
     label: Self.Value,
   ) -> Bool uses nothing {
+    claim result == (@choose(@extend(first, second), label) == @extend(first, second))
+
     detour = @extend(first, second)
     @choose(detour, label) == detour
   }

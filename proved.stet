@@ -6,7 +6,9 @@ import ./path_algebra {
 }
 import ./path_algebra { arcs_of, check_laws, closure, closure_in_order, counts_have_one_form }
 import ./path_algebra { best_route, best_summary_route, list_summary_walks, list_walks, summarize }
-import ./path_algebra { BestRoute, Walks, cause_is_endless, cause_saves }
+import ./path_algebra {
+  BestRoute, Walks, cause_is_endless, cause_saves, is_lean_form, summarize_lean,
+}
 import ./theory/costs { costs_follow_routes, has_endless_saving, has_trip, is_least_cost }
 import ./theory/counts { counts_are_exact, walks_shorter_than }
 import ./theory/first_edge { splits_by_first_edge, starting_with, staying }
@@ -47,6 +49,18 @@ fn whole_and_summarized<Node: Key + Copy + Owned, A: Arithmetic>(
 
   summary = summarize(graph, arithmetic, boundary)
   (closure(graph, arithmetic).get(from, to), closure(summary, arithmetic).get(from, to))
+}
+
+// A lean summary has the usual one's nodes, and only edges of the usual one. Any that it leaves out
+// was needless there, and it has no needless edge of its own.
+fn usual_and_lean<Node: Key + Copy + Owned, A: Arithmetic>(
+  graph: Graph<Node, A.Value>,
+  arithmetic: A,
+  boundary: [Node],
+) -> (Graph<Node, A.Value>, Graph<Node, A.Value>) {
+  claim if succeeds { is_lean_form(result.1, result.0, arithmetic) }
+
+  (summarize(graph, arithmetic, boundary), summarize_lean(graph, arithmetic, boundary))
 }
 
 spec fn agree<A: Arithmetic>(arithmetic: A, one: A.Value?, other: A.Value?) -> Bool {
@@ -322,6 +336,7 @@ fn use_with<Node: Key + Copy + Owned, A: Arithmetic>(
   graph.add_graph(graph.map(label => arithmetic.repeat(label)))
   _ = in_two_orders(graph, arithmetic, [node], node, node)
   _ = whole_and_summarized(graph, arithmetic, [node], node, node)
+  _ = usual_and_lean(graph, arithmetic, [node])
   _ = by_first_edge(graph, arithmetic, node, node)
   _ = best_route(graph, arithmetic, node, node)
   _ = best_summary_route(graph, arithmetic, [node], node, node)

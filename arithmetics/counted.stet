@@ -73,6 +73,8 @@ pub Counted is Arithmetic {
 
   // Only an infinite count is unchanged by more walks, so large ones needn't be multiplied to tell.
   fn is_detour_as_good(self, first: Count, second: Count, label: Count) -> Bool {
+    proof counts_have_one_form(@choose(@extend(first, second), label), @extend(first, second))
+
     if label.is_zero() { return true }
     (first.is_infinite() and not second.is_zero()) or (second.is_infinite() and not first.is_zero())
   }
