@@ -16,6 +16,11 @@ pub fn summarize_lean<Node: Key + Copy + Owned, A: Arithmetic>(
 ) -> Graph<Node, A.Value> fails UnknownNode<Node> {
   claim succeeds == every node in boundary { graph.has_node(node) }
   claim if fails UnknownNode { node } { boundary.has(node) and not graph.has_node(node) }
+  claim if succeeds {
+    every node: Node { result.has_node(node) == boundary.has(node) }
+  }
+
+  claim if succeeds { keeps_values(result, graph, arithmetic) }
 
   without_needless_edges(summarize(graph, arithmetic, boundary), arithmetic)
 }
@@ -26,6 +31,7 @@ fn without_needless_edges<Node: Key + Copy + Owned, A: Arithmetic>(
 ) -> Graph<Node, A.Value> {
   proved require has_no_parallels(summary.edges)
   claim is_lean_form(result, summary, arithmetic)
+  claim keeps_values(result, summary, arithmetic)
 
   index = index_of(summary)
   var is_kept = List.filled(summary.edges.size, true)
@@ -49,7 +55,22 @@ fn without_needless_edges<Node: Key + Copy + Owned, A: Arithmetic>(
       not (is_kept[done] and is_needless_at(index.edges, is_kept, done, arithmetic))
     }
 
-    if is_spare[place] and is_needless(place, index, is_kept, arithmetic) { is_kept[place] = false }
+    invariant has_same_totals(
+      arithmetic.semiring(),
+      kept_arcs(summary.edges, is_kept, arithmetic),
+      arcs_of(summary.edges, arithmetic),
+      summary.nodes(),
+    )
+
+    if is_spare[place] and is_needless(place, index, is_kept, arithmetic) {
+      spec before = is_kept
+      is_kept[place] = false
+      proof if before[place] {
+        dropping_keeps_totals(summary, index.edges, before, is_kept, place, arithmetic)
+      } else {
+        prove identical(is_kept, before)
+      }
+    }
   }
 
   lean = Graph { numbering: summary.numbering, edges: kept_items(summary.edges, is_kept) }
@@ -189,6 +210,7 @@ fn is_needless<A: Arithmetic>(
 ) -> Bool {
   proved require is_kept.size == index.edges.size
   claim result == is_needless_at(index.edges, is_kept, place, arithmetic)
+  claim if result { adds_nothing(index.edges, is_kept, place, arithmetic) }
 
   edge = index.edges[place]
   if edge.from == edge.to {

@@ -9,6 +9,7 @@ import ./routes/corridor { Corridor, Link, trace_back }
 import ./theory/causes { amount_of, edge_is_endless, edge_saves, finite_amount_is_cost, is_counted }
 import ./theory/causes { loop_is_endless, loop_saves }
 import ./theory/costs { has_endless_saving, is_trip }
+import ./theory/detours { detour_keeps_totals, has_same_totals, idle_loop_keeps_totals }
 import ./theory/detours { is_kept_at, kept_of }
 import ./theory/kinds { Amount, Kind }
 import ./theory/loops { has_endless_walk }
@@ -65,6 +66,7 @@ pub trait Arithmetic {
     label: Self.Value,
   ) -> Bool uses nothing {
     claim result == (@choose(@extend(first, second), label) == @extend(first, second))
+    claim if result { absorbs(self, first, second, label) }
 
     detour = @extend(first, second)
     @choose(detour, label) == detour

@@ -51,6 +51,22 @@ fn whole_and_summarized<Node: Key + Copy + Owned, A: Arithmetic>(
   (closure(graph, arithmetic).get(from, to), closure(summary, arithmetic).get(from, to))
 }
 
+// Nor does leaving out needless edges, even if they tie and are each other's detours.
+fn whole_and_lean<Node: Key + Copy + Owned, A: Arithmetic>(
+  graph: Graph<Node, A.Value>,
+  arithmetic: A,
+  boundary: [Node],
+  from: Node,
+  to: Node,
+) -> (A.Value?, A.Value?) {
+  claim if succeeds and boundary.has(from) and boundary.has(to) {
+    agree(arithmetic, result.0, result.1)
+  }
+
+  lean = summarize_lean(graph, arithmetic, boundary)
+  (closure(graph, arithmetic).get(from, to), closure(lean, arithmetic).get(from, to))
+}
+
 // A lean summary has the usual one's nodes, and only edges of the usual one. Any that it leaves out
 // was needless there, and it has no needless edge of its own.
 fn usual_and_lean<Node: Key + Copy + Owned, A: Arithmetic>(
@@ -336,6 +352,7 @@ fn use_with<Node: Key + Copy + Owned, A: Arithmetic>(
   graph.add_graph(graph.map(label => arithmetic.repeat(label)))
   _ = in_two_orders(graph, arithmetic, [node], node, node)
   _ = whole_and_summarized(graph, arithmetic, [node], node, node)
+  _ = whole_and_lean(graph, arithmetic, [node], node, node)
   _ = usual_and_lean(graph, arithmetic, [node])
   _ = by_first_edge(graph, arithmetic, node, node)
   _ = best_route(graph, arithmetic, node, node)

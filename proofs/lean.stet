@@ -2,19 +2,26 @@
 
 part of path_algebra
 
-// Whether `first` and `second` lead from an edge's start to a third node and on to its end, and are
-// at least as good as it.
-spec fn is_good_detour<Node: Equal, A: Arithmetic>(
-  first: Edge<Node, A.Value>,
-  second: Edge<Node, A.Value>,
-  edge: Edge<Node, A.Value>,
-  arithmetic: A,
+// Whether `first` and `second` lead from an edge's start to a third node, and on to its end.
+spec fn is_detour<Node: Equal, Label>(
+  first: Edge<Node, Label>,
+  second: Edge<Node, Label>,
+  edge: Edge<Node, Label>,
 ) -> Bool {
   first.from == edge.from
     and first.to == second.from
     and second.to == edge.to
     and first.to != edge.from
     and first.to != edge.to
+}
+
+spec fn is_good_detour<Node: Equal, A: Arithmetic>(
+  first: Edge<Node, A.Value>,
+  second: Edge<Node, A.Value>,
+  edge: Edge<Node, A.Value>,
+  arithmetic: A,
+) -> Bool {
+  is_detour(first, second, edge)
     and arithmetic.is_detour_as_good(first.label, second.label, edge.label)
 }
 
@@ -69,6 +76,39 @@ spec fn is_needless_at<Node: Equal, A: Arithmetic>(
         and is_good_detour(edges[first], edges[second], edge, arithmetic)
     }
   }
+}
+
+// The same, but of the labels' meanings. Unlike a sum of costs, theirs can't overflow.
+spec fn adds_nothing<Node: Equal, A: Arithmetic>(
+  edges: [Edge<Node, A.Value>],
+  is_kept: [Bool],
+  place: Int,
+  arithmetic: A,
+) -> Bool {
+  if not (0 <= place < edges.size) { return false }
+  edge = edges[place]
+  if edge.from == edge.to {
+    return arithmetic.semiring().star(arithmetic.meaning(edge.label)) == arithmetic.semiring().one()
+  }
+
+  any first in 0..edges.size {
+    any second in 0..edges.size {
+      is_kept_at(is_kept, first)
+        and is_kept_at(is_kept, second)
+        and is_detour(edges[first], edges[second], edge)
+        and absorbs(arithmetic, edges[first].label, edges[second].label, edge.label)
+    }
+  }
+}
+
+spec fn absorbs<A: Arithmetic>(
+  arithmetic: A,
+  first: A.Value,
+  second: A.Value,
+  label: A.Value,
+) -> Bool {
+  detour = arithmetic.semiring().times(arithmetic.meaning(first), arithmetic.meaning(second))
+  arithmetic.semiring().plus(detour, arithmetic.meaning(label)) == detour
 }
 
 // These are the graph's edges, with each node's number in its place.
@@ -134,4 +174,100 @@ proof fn kept_edges_are_lean<Node: Key + Copy + Owned, A: Arithmetic>(
   }
 
   claim is_lean_form(lean, usual, arithmetic)
+}
+
+spec fn kept_arcs<Node: Key + Copy + Owned, A: Arithmetic>(
+  edges: [Edge<Node, A.Value>],
+  is_kept: [Bool],
+  arithmetic: A,
+) -> [Arc<Node>] {
+  arcs_of(kept_of(edges, is_kept), arithmetic)
+}
+
+// What goes straight between a pair is its one edge, if it has one that's kept.
+proof fn direct_among_kept<Node: Key + Copy + Owned, A: Arithmetic>(
+  edges: [Edge<Node, A.Value>],
+  is_kept: [Bool],
+  arithmetic: A,
+  from: Node,
+  to: Node,
+) {
+  spec s = arithmetic.semiring()
+  spec value = direct(s, kept_arcs(edges, is_kept, arithmetic), from, to)
+
+  require has_no_parallels(edges)
+  decreases edges.size
+
+  claim if has_no_edge(edges, from, to) { value == s.zero() }
+  claim every place, edge in edges {
+    if edge.from == from and edge.to == to {
+      value == if is_kept_at(is_kept, place) { arithmetic.meaning(edge.label) } else { s.zero() }
+    }
+  }
+
+  if edges.size == 0 { return }
+
+  earlier = edges[..edges.size - 1]
+  direct_among_kept(earlier, is_kept, arithmetic, from, to)
+  no_path_laws(s)
+  prove identical(
+    kept_arcs(edges, is_kept, arithmetic)[..kept_of(earlier, is_kept).size],
+    kept_arcs(earlier, is_kept, arithmetic),
+  )
+}
+
+// Leaving out one more edge changes no value, if it's needless among those that are still kept.
+proof fn dropping_keeps_totals<Node: Key + Copy + Owned, A: Arithmetic>(
+  summary: Graph<Node, A.Value>,
+  numbered: [Edge<Size, A.Value>],
+  is_kept: [Bool],
+  still_kept: [Bool],
+  place: Size,
+  arithmetic: A,
+) {
+  spec s = arithmetic.semiring()
+  spec edges = summary.edges
+  spec before = kept_arcs(edges, is_kept, arithmetic)
+  spec after = kept_arcs(edges, still_kept, arithmetic)
+
+  require has_no_parallels(edges), is_renumbering(numbered, summary)
+  require adds_nothing(numbered, is_kept, place, arithmetic), is_kept_at(is_kept, place)
+  require every other in 0..edges.size {
+    is_kept_at(still_kept, other) == (other != place and is_kept_at(is_kept, other))
+  }
+
+  claim has_same_totals(s, after, before, summary.nodes())
+
+  edge = edges[place]
+  prove every from: Node {
+    every to: Node {
+      direct(s, after, from, to)
+        == if from == edge.from and to == edge.to { s.zero() } else { direct(s, before, from, to) }
+    }
+  } by {
+    direct_among_kept(edges, is_kept, arithmetic, from, to)
+    direct_among_kept(edges, still_kept, arithmetic, from, to)
+  }
+
+  direct_among_kept(edges, is_kept, arithmetic, edge.from, edge.to)
+  if edge.from == edge.to {
+    idle_loop_keeps_totals(s, after, before, summary.nodes(), edge.from)
+    return
+  }
+
+  prove every first in 0..edges.size {
+    every second in 0..edges.size {
+      if is_kept_at(is_kept, first)
+          and is_kept_at(is_kept, second)
+          and is_detour(edges[first], edges[second], edge)
+          and absorbs(arithmetic, edges[first].label, edges[second].label, edge.label) {
+        has_same_totals(s, after, before, summary.nodes())
+      }
+    }
+  } by {
+    middle = edges[first].to
+    direct_among_kept(edges, is_kept, arithmetic, edge.from, middle)
+    direct_among_kept(edges, is_kept, arithmetic, middle, edge.to)
+    detour_keeps_totals(s, after, before, summary.nodes(), edge.from, middle, edge.to)
+  }
 }
