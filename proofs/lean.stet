@@ -210,10 +210,6 @@ proof fn direct_among_kept<Node: Key + Copy + Owned, A: Arithmetic>(
   earlier = edges[..edges.size - 1]
   direct_among_kept(earlier, is_kept, arithmetic, from, to)
   no_path_laws(s)
-  prove identical(
-    kept_arcs(edges, is_kept, arithmetic)[..kept_of(earlier, is_kept).size],
-    kept_arcs(earlier, is_kept, arithmetic),
-  )
 }
 
 // Leaving out one more edge changes no value, if it's needless among those that are still kept.

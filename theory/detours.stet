@@ -82,9 +82,6 @@ pub proof fn detour_keeps_totals<Node: Equal>(
   detour_absorbs(s, direct(s, before, start, end), first, direct(s, before, middle, middle), second)
   prove every from: Node {
     every to: Node { is_alike(s, after, before, [middle], from, to) }
-  } by {
-    via_one_node(s, after, middle, from, to)
-    via_one_node(s, before, middle, from, to)
   }
 
   alike_keeps_totals(s, after, before, nodes, middle)
@@ -200,7 +197,6 @@ proof fn alike_keeps_totals<Node: Equal>(
 
   if nodes.find(node) is some(at) {
     order = [node] + nodes[..at] + nodes[at + 1..]
-    prove is_reordering(order, nodes)
     prove every from in nodes {
       every to in nodes {
         total(s, one, nodes, from, to) == total(s, other, nodes, from, to)
@@ -230,10 +226,7 @@ proof fn stays_alike<Node: Equal>(
 
   claim is_alike(s, one, other, order, from, to)
 
-  if order.size == 1 {
-    prove identical(order, [order[0]])
-    return
-  }
+  if order.size == 1 { return }
 
   node = order[order.size - 1]
   earlier = order[..order.size - 1]
