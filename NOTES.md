@@ -11,8 +11,8 @@
    else.
 2. With lawful, exact operations, the table is the same in any elimination order. 128 bits is enough
    for a cost, so it's no breach that a larger sum panics in one order and isn't met in another.
-3. Removing interior nodes never changes the value between two boundary nodes, whether the summary is
-   the usual one or lean.
+3. Removing interior nodes never changes the value between two boundary nodes, whether the summary
+   is the usual one or lean.
 4. A count is infinite exactly when a loop lies on some walk between the pair. A count that is only
    very large is exact. An edge that's labeled infinite counts as a loop.
 5. A cost never wraps or saturates, and a path that exists is never reported as missing because its
@@ -68,3 +68,5 @@
 - If the needless edges can all be left out one at a time, each while it still has a detour, then
   they all are, whatever order the graph was built in.
 - With a boundary of 200 nodes, a lean summary takes at most about a second longer than the usual.
+  A caller's arithmetic with slow operations can take longer, as millions of detours are tried.
+- A detour whose cost is beyond 128 bits may make a lean summary panic, as any such sum does.

@@ -35,6 +35,8 @@ fn without_needless_edges<Node: Key + Copy + Owned, A: Arithmetic>(
 
   index = index_of(summary)
   var is_kept = List.filled(summary.edges.size, true)
+
+  // An edge is spare if it's needless in the usual summary.
   var is_spare = List.filled(summary.edges.size, false)
   is_spare.parallel_each((place, edit spare) => {
     spare = is_needless(place, index, is_kept, arithmetic)
