@@ -57,3 +57,56 @@ README.md or NOTES.md names or allows each of these, but they could hurt a user.
 
 I also saw the known panic of a lean summary on a detour beyond 128 bits. It takes a label near that
 limit, which the owner has already accepted.
+
+## 2027-01-06, a second look
+I looked where the review above didn't, and didn't try its findings again. I found no wrong value,
+and two more bugs, in time and memory. Times are from `stet build` on four cores, one run at a time,
+in a project that imports the package.
+
+### What I tried
+- 21,000 random networks of three regions, each of up to 126 nodes. With the four exact arithmetics,
+  each edge of one region's summary opened to a route, walks or a cause that bore out its label. The
+  regions' lean summaries, joined and summarized again, agreed with the whole network's table.
+- Known answers: tables of Fibonacci counts on up to 4,000 nodes in three orders, and a gambler's
+  ruin, with an arithmetic that sums probabilities.
+- The checker, with no samples and with a million that repeat, with sets as values, and with the
+  unlawful "widest, then shortest", which it caught.
+- Four closures in tasks past their deadline, with shared values. Also one stopped by a CPU limit
+  and one by an overflow. Each of those ended only its own task.
+- Graphs of a million nodes with two hubs, or with tuples, text or multiples of 2^40 as nodes. Also
+  two million parallel edges, chances down to 5e-324, and routes on grids with floats as costs.
+
+### Bugs, worst first
+**1. Counting the paths of a graph with no loops takes minutes if its nodes come in order.**
+- Input: `closure` with `Counted`, on nodes 0 to 3,999, added in that order. Each has an edge labeled
+  1 to the next node, and another to the one after that.
+- Right: seconds. `closure_in_order` with the nodes reversed gave the same table in 6.4 s, and a plain
+  loop over the edges, on one core, in 4 s. Counts are only finite where there's no loop, and this is
+  the natural order to build such a graph in. README.md's one time for counts is 8 s, on 2,000 nodes.
+- Seen: 224 s. On 2,000 nodes it took 35 s, against the plain loop's 0.8 s.
+
+**2. A route with the demo's own arithmetic takes 10 GB on a chain of 16,000 nodes.**
+- Input: demo/itinerary.stet's `Itinerary`, on a one-way chain of nodes 0 to 15,999. Each edge is
+  `Trip.along("Road {toll}", toll)`, with a toll from 1 to 100. Ask `best_route` from end to end.
+- Right: about what `summarize` takes at the two ends, which was 3 s and 13 MB. There's only one walk.
+  NOTES.md says that a route on a chain of a million takes no longer than about a summary does, and
+  this is none of README.md's three exceptions.
+- Seen: 26 s and 10 GB. With 4,000 nodes it took 0.6 GB, and with 8,000 it took 2.5 GB. At that rate
+  25,000 would fill this machine's 24 GB, which I didn't try.
+
+### For the owner to decide
+1. **A stored summary of chances can lose a path.** A chain of 2,000 edges at 0.5 summarizes to one
+   at e^-1386. A caller can read its `ln`, but can't make a `Chance` from that, and a `Chance` is
+   neither `Json` nor `Bytes`. Put back by `Chance.of(chance.probability())`, the edge is no path,
+   with no warning. NOTES.md allows that, but the ticket speaks of users who store or send summaries.
+2. **A tie in an arithmetic that levels off can take 10 GB.** Let `extend` add up to a cap of 15,000,
+   and `choose` take the greater. Give each of nodes 0 to 29,999 two edges to the next, at 0 and then
+   at 1. From 0 to 30,000, `best_route` took 7 s and 10 GB, and a summary took 0.03 s. A third of the
+   size took 1.2 GB. README.md says that such a tie can take longer, but nothing of memory, and the
+   rule in NOTES.md has no exception for it.
+3. **A summary of a huge count can also take minutes if its nodes come in order.** On a chain of a
+   million nodes, with each edge labeled `Count.of(1000)`, the summary at the two ends took 176 s.
+   With the nodes first added in a random order it took 5 s, and `list_walks` gave the same count in
+   0.6 s. I didn't call it a bug, as few users need a count with three million digits.
+4. **A `Violation` can't be printed if the values are optionals,** as with `Int?` for longest paths.
+   `"{violation}"`, as the demo writes it, doesn't compile. Its law and samples can still be printed.
