@@ -1,10 +1,7 @@
 # Notes
 
 ## Open questions about the spec
-- **Must a lean summary leave out every edge that's needless in the usual one?** Taken as no, since
-  that would break rule 3. If a, b and c all have edges of one capacity to each other, every edge is
-  needless, and with all of them gone no node would reach another. So where edges are needless only
-  by way of each other, some stay. Those that do are no longer needless, so rule 12 holds too.
+None.
 
 ## Rules that must always hold
 1. The value for a pair takes in every walk between them once, with its edges in order, and nothing
@@ -48,9 +45,11 @@
   earlier-added edge where they first differ. Chances that agree to 12 digits may go either way.
 - A count's walks are ordered only by the earlier-added edge where they first differ. Each is listed
   once, and is worth the product of its labels.
-- No part of an endless value's explanation visits a node twice, except that the loop closes. The
-  same question always gets the same explanation. If there's both a loop and an edge that's labeled
-  unbounded or infinite, it's a walk through the edge.
+- A loop's way in, its lap and its way out each visit no node twice, except that the lap closes. A
+  whole walk through an edge that's labeled unbounded or infinite may visit one twice, though
+  neither the part before that edge nor the part after does.
+- The same question always gets the same explanation of an endless value. If there's both a loop and
+  an edge that's labeled unbounded or infinite, it's a walk through the edge.
 - A caller's own arithmetic is refused a route if it's seen to choose neither of two values, or a
   loop between the pair is seen to help. What's off every walk between the pair doesn't matter.
 - `Counted` is refused a best route wherever there's a path. Its walks are listed instead.
@@ -65,6 +64,8 @@
 - An edge from a node to itself is needless if its `repeat` is `empty_path`.
 - A lean summary is refused as the usual one is. It has all of that one's nodes, and keeps the order
   of its nodes and edges. The same question always gets the same answer.
+- In a lean summary, keeping values comes first. Where edges tie and are needless only by way of each
+  other, some stay, and so may an edge whose detour went in such a tie.
 - If the needless edges can all be left out one at a time, each while it still has a detour, then
   they all are, whatever order the graph was built in.
 - With a boundary of 200 nodes, a lean summary takes at most about a second longer than the usual.

@@ -112,6 +112,20 @@ test "of two edges that are each other's detours, one stays" {
     == [("a", "b", Cost.of(5)), ("b", "c", Cost.of(0)), ("c", "b", Cost.of(0))]
 }
 
+test "an edge may stay if its detour went in a tie" {
+  graph = graph_from([
+    ("s", "t", 100),
+    ("s", "b", 1),
+    ("s", "a", 1),
+    ("a", "b", 0),
+    ("b", "a", 0),
+    ("a", "t", 1),
+  ])
+
+  expect lean_edges(graph.map(Cost.of), Cheapest {}).map(((from, to, _)) => "{from}{to}")
+    == ["st", "sb", "ba", "ab", "at"]
+}
+
 // A slow reading of the ticket's words, which tries every two edges.
 fn is_needless_among<A: Arithmetic>(
   edges: [Edge<Int, A.Value>],

@@ -48,6 +48,11 @@ test "an unbounded cost is shown by a loop, or by an edge that's labeled so" {
   expect best_route(graph, Cheapest {}, "a", "f") == :endless(:through_edge([4, 6]))
 }
 
+test "a whole walk through an unbounded edge may visit a node twice" {
+  graph = graph_from<Cost>([("a", "b", Cost.of(1)), ("b", "b", :unbounded), ("b", "c", :unbounded)])
+  expect best_route(graph, Cheapest {}, "a", "c") == :endless(:through_edge([0, 1, 2]))
+}
+
 test "the likeliest route leaves out a loop that's certain" {
   graph = graph_from([("a", "c", 0.5), ("a", "b", 0.9), ("b", "c", 0.8), ("b", "b", 1.0)])
     .map(probability => Chance.of(probability))

@@ -89,7 +89,12 @@ pub fn expect_cause<A: Arithmetic>(
   match cause {
     :through_edge(walk) => {
       expect_walk(graph, arithmetic, question, walk)
-      expect walk.any(place => graph.edges[place].label == endless)
+      nodes = stops(graph, arithmetic, question.from, walk)
+      expect any at in 0..walk.size {
+        graph.edges[walk[at]].label == endless
+          and has_no_repeats(nodes[..at + 1])
+          and has_no_repeats(nodes[at + 1..])
+      }
     }
     :looping(parts) => {
       expect_walk(graph, arithmetic, question, parts.way_in + parts.lap + parts.way_out)
