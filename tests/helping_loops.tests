@@ -1,8 +1,10 @@
 // A search never sees a loop help if going around it once changes nothing. `repeat` may still make
 // more of it, and then no route has the pair's value.
-import path_algebra { Arithmetic, Graph, best_route, best_summary_route, check_laws, closure }
-import path_algebra { summarize }
-import ./walk_model { found, graph_from }
+import path_algebra { Arithmetic, BestRoute, Cheapest, Cost, Graph, Unroutable, best_route }
+import path_algebra { best_summary_route, check_laws, closure, summarize }
+import ./own_routes { FreeLoopsHelp, Fullest, Longest }
+import ./samples { Link, graph_of }
+import ./walk_model { Question, expect_best, found, graph_from, label_between }
 
 // The highest peak that a walk can take in. A loop with any height counts as 999.
 data Highest {}
@@ -38,4 +40,104 @@ test "a loop that's idle or off the way leaves the route alone" {
   graph = graph_from([("a", "b", 5), ("b", "b", 0), ("b", "c", 5), ("a", "d", 1), ("d", "d", 7)])
   expect closure(graph, Highest {}).get("a", "c") == 5
   expect best_route(graph, Highest {}, "a", "c") == found([0, 2], 5)
+}
+
+// A walk is worth its strongest impression, good or bad. So a bad edge can hide a good loop.
+data Strongest {}
+
+Strongest is Arithmetic {
+  Value = Int?
+
+  fn no_path(self) -> Int? { none }
+  fn empty_path(self) -> Int? { 0 }
+
+  fn extend(self, first: Int?, second: Int?) -> Int? {
+    [try first, try second].max_by(impression => (impression.abs(), impression))
+  }
+
+  fn choose(self, one: Int?, other: Int?) -> Int? { Longest {}.choose(one, other) }
+  fn repeat(self, lap: Int?) -> Int? { Highest {}.repeat(lap else 0) }
+}
+
+// Two arithmetics side by side. It can combine values, though a search may never see it do so.
+data Both<Left, Right> { left: Left, right: Right }
+
+Both<Left: Arithmetic, Right: Arithmetic> is Arithmetic {
+  Value = (Left.Value, Right.Value)
+
+  fn no_path(self) -> Self.Value { (@left.no_path(), @right.no_path()) }
+  fn empty_path(self) -> Self.Value { (@left.empty_path(), @right.empty_path()) }
+
+  fn extend(self, first: Self.Value, second: Self.Value) -> Self.Value {
+    (@left.extend(first.0, second.0), @right.extend(first.1, second.1))
+  }
+
+  fn choose(self, one: Self.Value, other: Self.Value) -> Self.Value {
+    (@left.choose(one.0, other.0), @right.choose(one.1, other.1))
+  }
+
+  fn repeat(self, lap: Self.Value) -> Self.Value { (@left.repeat(lap.0), @right.repeat(lap.1)) }
+}
+
+// A route has the pair's value. If it's refused for a loop, then there's one that helps.
+fn expect_best_or_refusal<A: Arithmetic, E>(
+  graph: Graph<Int, A.Value>,
+  arithmetic: A,
+  question: Question,
+  value: A.Value,
+  ask: fn() -> BestRoute<A.Value> fails E | Unroutable,
+) {
+  answer = ask() catch Unroutable(reason) {
+    table = closure(graph, arithmetic)
+    expect reason is not :breaks_laws
+    expect reason is :combines_values or graph.nodes().any(node => {
+      table.get(question.from, node) != some(arithmetic.no_path())
+        and table.get(node, node) != some(arithmetic.empty_path())
+        and table.get(node, question.to) != some(arithmetic.no_path())
+    })
+
+    return
+  }
+
+  expect_best(graph, arithmetic, question, value, answer)
+}
+
+fn expect_no_contradiction<A: Arithmetic>(graph: Graph<Int, A.Value>, arithmetic: A) {
+  expect check_laws(arithmetic, graph.edges.first_items(4).map(edge => edge.label)).is_empty()
+
+  table = closure(graph, arithmetic)
+  for from in graph.nodes() {
+    for to in graph.nodes() {
+      value = table.get(from, to) else panic("the graph has both")
+      expect_best_or_refusal(graph, arithmetic, Question { from, to }, value, () => {
+        best_route(graph, arithmetic, from, to)
+      })
+
+      boundary: List<Int> = [from, to]
+      label = label_between(summarize(graph, arithmetic, boundary), arithmetic, from, to)
+      expect_best_or_refusal(graph, arithmetic, Question { from, to, boundary }, label, () => {
+        best_summary_route(graph, arithmetic, boundary, from, to)
+      })
+    }
+  }
+}
+
+type Level = Int where -4 <= it <= 5
+
+test "no lawful arithmetic gets a route that contradicts its table" (links: List<Link<Level>>) {
+  graph = graph_of(links.first_items(12)).map(level => Int(level))
+  expect_no_contradiction(graph.map(level => max(level, 0)), Highest {})
+  expect_no_contradiction(graph.map(level => some(level)), Strongest {})
+  expect_no_contradiction(graph.map(level => some(level.abs())), Fullest {})
+  expect_no_contradiction(graph.map(Cost.of), FreeLoopsHelp {})
+  expect_no_contradiction(graph.map(peak_or_toll), Both { left: Highest {}, right: Cheapest {} })
+}
+
+// Each edge is plainly better or worse than staying put, but a loop with one of each is neither.
+fn peak_or_toll(level: Int) -> (Int, Cost) { (max(level, 0), Cost.of(max(-level, 0))) }
+
+test "a loop that helps in one way is refused, although it's worse in another" {
+  graph = graph_from([("a", "b", 5), ("b", "x", 3), ("x", "b", -1), ("b", "c", 5)])
+  both = Both { left: Highest {}, right: Cheapest {} }
+  expect best_route(graph.map(peak_or_toll), both, "a", "c") fails :loop_helps
 }

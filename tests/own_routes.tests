@@ -90,9 +90,9 @@ test "capped tolls have the first of their best routes" (links: List<Link<Toll>>
 
 // The most water that a walk can gather, in a tank that holds 5. Two walks may both fill it,
 // although one that takes the poorer half of each doesn't.
-data Fullest {}
+pub data Fullest {}
 
-Fullest is Arithmetic {
+pub Fullest is Arithmetic {
   Value = Int?
 
   fn no_path(self) -> Int? { none }
