@@ -21,6 +21,7 @@ None.
 8. It bears out the table's value, or the label of the summary's edge: a route has that value, a
    count's full list adds up to it, and a loop makes it endless. The logarithms of chances need only
    agree to 12 digits, or to fewer on a very long path, but rounding never loses a route.
+   That holds for any lawful, exact arithmetic, so a route that wouldn't is refused.
 9. The answer is "no path" or "endless" exactly when the table or the usual summary says so.
 10. Each edge of a lean summary is an edge of the usual one, with the same label.
 11. An edge that's left out of a lean summary was needless in the usual one.
@@ -51,7 +52,8 @@ None.
 - The same question always gets the same explanation of an endless value. If there's both a loop and
   an edge that's labeled unbounded or infinite, it's a walk through the edge.
 - A caller's own arithmetic is refused a route if it's seen to choose neither of two values, or a
-  loop between the pair is seen to help. What's off every walk between the pair doesn't matter.
+  loop between the pair helps, whether by a lap of it or only by its `repeat`. What's off every walk
+  between the pair doesn't matter.
 - `Counted` is refused a best route wherever there's a path. Its walks are listed instead.
 - A negative limit on walks is the caller's mistake, and panics.
 - A refusal names the first of the two ends that isn't in the graph. Failing that, it names a

@@ -20,7 +20,7 @@ import ./theory/values { Arc, any_order, direct, has_no_repeats, is_reordering, 
 import ./theory/values { removal_keeps_totals }
 
 part graph, elimination, closure, network, summary, lean, laws
-part routes, routes/best_values, routes/ties, routes/checks
+part routes, routes/best_values, routes/repeats, routes/ties, routes/checks
 part arithmetics/cheapest, arithmetics/widest, arithmetics/likeliest
 part arithmetics/counted, arithmetics/reachable
 part proofs/causes, proofs/elimination, proofs/lean, proofs/summary

@@ -241,25 +241,6 @@ fn best_along<A: Arithmetic>(
   }
 }
 
-// Whether `repeat` gives the pair a value that no walk has. If it gets nothing from a loop that's
-// as good as staying put, then the laws say that it gets nothing from a worse one. If it does, only
-// elimination can tell.
-fn is_overrated<A: Arithmetic>(
-  corridor: Corridor,
-  labels: [A.Value],
-  arithmetic: A,
-  best: A.Value,
-) -> Bool {
-  if not corridor.links.any(link => corridor.is_on_loop(link)) { return false }
-  if arithmetic.repeat(arithmetic.empty_path()) == arithmetic.empty_path() { return false }
-
-  var graph = Graph<Int, A.Value>.new()
-  for link in corridor.links { graph.add_edge(link.from, link.to, labels[link.place]) }
-  ends = Set<Int>.of([corridor.start, corridor.end])
-  summary = remove_densely(remove_sparsely(graph, ends, arithmetic), ends, arithmetic)
-  closure(summary, arithmetic).get(corridor.start, corridor.end) != some(best)
-}
-
 fn value_along<A: Arithmetic>(places: [Size], labels: [A.Value], arithmetic: A) -> A.Value {
   var value = arithmetic.empty_path()
   for place in places { value = arithmetic.extend(value, labels[place]) }

@@ -164,6 +164,19 @@ test "rounding doesn't make a loop of no cost help" {
   expect best_route(graph, Rounded {}, "a", "d") == found([0, 3], 0.1)
 }
 
+test "a route isn't refused because elimination rounds another way" {
+  expect (0.1 + 0.2) + 0.3 != 0.1 + (0.2 + 0.3)
+  graph = graph_from([
+    ("c", "d", 0.3),
+    ("b", "c", 0.2),
+    ("a", "b", 0.1),
+    ("d", "e", -1.0),
+    ("e", "d", each(1.0, 1.25)),
+  ])
+
+  expect best_route(graph, Rounded {}, "a", "d") == found([2, 1, 0], (0.1 + 0.2) + 0.3)
+}
+
 test "an improvement that's lost to rounding doesn't lose the nodes beyond it" {
   graph = graph_from([
     ("a", "b", 3.0),
