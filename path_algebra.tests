@@ -83,3 +83,11 @@ test "a walk that stays put or meets the boundary is caught" {
   expect not stay_inside(triangle(), [0, 2], [[0, 1], [0, 4, 0, 1]])
   expect not stay_inside(triangle(), [0, 2], [[]])
 }
+
+// Only the time would show a needless elimination.
+test "a gain that's soon outweighed doesn't call for elimination" {
+  links: List<Link> = [Link { place: 0, from: 0, to: 1 }, Link { place: 1, from: 1, to: 0 }]
+  corridor = Corridor.of(2, links, 0, 1) else panic("there's a walk")
+  expect not may_gain_all_round(corridor, [Cost.of(each(1, -2)), Cost.of(2)], Cheapest {})
+  expect may_gain_all_round(corridor, [Cost.of(-3), Cost.of(2)], Cheapest {})
+}

@@ -65,6 +65,17 @@ fn explore(exits: [List<Link>], start: Size, edit is_seen: [Bool]) -> List<Size>
   finished
 }
 
+// Ranks all the nodes as a corridor ranks its own.
+pub fn rank_nodes(node_count: Size, links: [Link]) -> List<Size> {
+  exits = exits_of(node_count, links)
+  var finished = List<Size>(), is_seen = List.filled(node_count, false)
+  for node in 0..node_count {
+    if not is_seen[node] { finished.append(explore(exits, node, edit is_seen)) }
+  }
+
+  ranks_of(exits_of(node_count, links.map(reversed)), finished)
+}
+
 // Kosaraju's algorithm for strongly connected components.
 fn ranks_of(entrances: [List<Link>], finished: [Size]) -> List<Size> {
   var ranks = List<Size>.filled(entrances.size, 0), is_ranked = List.filled(entrances.size, false)

@@ -15,18 +15,49 @@ fn is_overrated<A: Arithmetic>(
     return value_by_elimination(corridor, labels, arithmetic) != best
   }
 
-  // The laws now say that `repeat` gets nothing from a loop that's no better than staying put. If
-  // no lead is ever lost, the search has already seen any loop that's better.
-  if arithmetic.keeps_every_lead() { return false }
-  if not corridor.links.any(link => {
-    corridor.is_on_loop(link) and is_gain(arithmetic, labels[link.place])
-  }) {
+  // If no lead is ever lost, the search has already seen any loop that helps.
+  if arithmetic.keeps_every_lead() or not may_gain_all_round(corridor, labels, arithmetic) {
     return false
   }
 
   // Rounding can also make the two differ, but then it does so without `repeat`.
   value = value_by_elimination(corridor, labels, arithmetic)
   value != best and value != value_by_elimination(corridor, labels, WithoutRepeats { arithmetic })
+}
+
+// Gains that are still spreading after this many steps for each link are left to elimination.
+const steps_per_link = 4
+
+// Whether there may be a loop whose links each end some walk that's a gain. Any other loop is no
+// gain if it's taken to end at the right link, so by the laws, it adds nothing to its walks. That
+// saves a large graph with a few negative costs from elimination.
+fn may_gain_all_round<A: Arithmetic>(corridor: Corridor, labels: [A.Value], arithmetic: A) -> Bool {
+  var pending = Deque.of(corridor.links.filter(link => {
+    corridor.is_on_loop(link) and is_gain(arithmetic, labels[link.place])
+  }))
+
+  if pending.is_empty() { return false }
+
+  // For each node, the choice among the walks that end there, wherever they start.
+  var gains = List.filled(corridor.exits.size, arithmetic.empty_path()), gaining = List<Link>()
+  var steps_left = steps_per_link * corridor.links.size
+  while pending.pop_front() is some(link) {
+    value = arithmetic.extend(gains[link.from], labels[link.place])
+    if not is_gain(arithmetic, value) { continue }
+    gaining.push(link)
+
+    gain = arithmetic.choose(gains[link.to], value)
+    if gain == gains[link.to] { continue }
+    gains[link.to] = gain
+    steps_left -= corridor.exits[link.to].size
+    if steps_left < 0 { return true }
+    for next in corridor.exits[link.to] {
+      if corridor.is_on_loop(next) { pending.push_back(next) }
+    }
+  }
+
+  ranks = rank_nodes(corridor.exits.size, gaining)
+  gaining.any(link => ranks[link.from] == ranks[link.to])
 }
 
 // Whether having this alternative is in any way better than just staying put.

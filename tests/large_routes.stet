@@ -194,8 +194,33 @@ fn check_hub() {
   check_costs("a hub", graph, depot, "{corner + 2} edges at {3 - corner}")
 }
 
+// Cheapest costs, as a caller would write them.
+data OwnCosts {}
+
+OwnCosts is Arithmetic {
+  Value = Cost
+
+  fn no_path(self) -> Cost { :unreachable }
+  fn empty_path(self) -> Cost { Cost.of(0) }
+  fn extend(self, first: Cost, second: Cost) -> Cost { Cheapest {}.extend(first, second) }
+  fn choose(self, one: Cost, other: Cost) -> Cost { Cheapest {}.choose(one, other) }
+  fn repeat(self, lap: Cost) -> Cost { Cheapest {}.repeat(lap) }
+}
+
+// This graph is far too tangled for elimination, which a few refunds mustn't call for.
+fn check_refunds() {
+  var graph = Graph<Int, Int>.new(), rng = random.new(1)
+  for node in 0..corner {
+    graph.add_edge(node, node + 1, if node % 100 == 0 { -1 } else { 1 })
+    for _ in 0..3 { graph.add_edge(node, rng.below(corner), last) }
+  }
+
+  check_route("refunds", graph.map(Cost.of), OwnCosts {}, 1000, "1000 edges at 980")
+}
+
 fn main() {
   check_grids()
   check_chains()
   check_hub()
+  check_refunds()
 }

@@ -171,7 +171,9 @@ test "a route isn't refused because elimination rounds another way" {
     ("b", "c", 0.2),
     ("a", "b", 0.1),
     ("d", "e", -1.0),
-    ("e", "d", each(1.0, 1.25)),
+    ("e", "f", 0.5),
+    ("f", "e", 0.25),
+    ("e", "d", 1.25),
   ])
 
   expect best_route(graph, Rounded {}, "a", "d") == found([2, 1, 0], (0.1 + 0.2) + 0.3)
