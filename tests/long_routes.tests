@@ -1,5 +1,6 @@
 // The demo's values list their roads, so one for each node of a long route would take gigabytes.
-import path_algebra { Graph, best_route }
+import path_algebra { Graph, best_route, best_summary_route }
+import random
 import tasks { Limits }
 import ../demo/itinerary { Itinerary, Trip }
 
@@ -17,4 +18,49 @@ test "a route along a chain of 8,000 takes tens of megabytes at most" {
   :found(route) = answer else panic("there's a path")
   expect route.edges == List<Size>.filled_by(7999, place => place)
   expect "{route.value}" == "road, ".repeat(7999) + "for 403900"
+}
+
+data Chain { is_two_way: Bool, has_side_roads: Bool, seed: Int }
+
+const last = 599
+
+// Each road's label is its toll. They're added in a shuffled order.
+fn Chain.roads(self) -> Graph<Int, Int> {
+  var pairs = List.filled_by(last, node => (node, node + 1)), rng = random.new(@seed)
+  if @has_side_roads {
+    pairs.append(List.filled_by(20, at => (rng.below(last), -1 - at)))
+  }
+
+  if @is_two_way { pairs.append(pairs.map(((from, to)) => (to, from))) }
+  rng.shuffle(edit pairs)
+
+  var graph = Graph<Int, Int>.new()
+  for (from, to) in pairs { graph.add_edge(from, to, rng.below(100)) }
+  graph
+}
+
+type Inset = Int where 0 <= it <= 50
+
+test "a route along any chain takes memory in proportion to its length" (
+  chain: Chain,
+  from: Inset,
+  short_by: Inset,
+  is_summarized: Bool,
+) {
+  set_time_limit(120s)
+  roads = chain.roads()
+  trips = roads.map(toll => Trip.along("road", toll))
+  to = last - short_by
+  answer = tasks.isolated(limits: Limits { memory: 2000 * last }, () => {
+    if is_summarized {
+      best_summary_route(trips, Itinerary {}, [from, to], from, to)
+    } else {
+      best_route(trips, Itinerary {}, from, to)
+    }
+  })
+
+  :found(route) = answer else panic("there's a path")
+  edges = route.edges.map(place => roads.edges[place])
+  expect edges.map(edge => edge.to) == List.filled_by(to - from, at => from + 1 + at)
+  expect "{route.value}" == "road, ".repeat(to - from) + "for {edges.sum(edge => edge.label)}"
 }
