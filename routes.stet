@@ -60,9 +60,7 @@ pub fn best_route<Node: Key + Copy + Owned, A: Arithmetic>(
   claim if succeeds { is_true_route(graph, arithmetic, result, from, to) }
 
   corridor = corridor_between(graph, arithmetic, from, to) else return :no_path
-  answer = best_along(corridor, graph.edges.map(edge => edge.label), arithmetic)
-  if not is_true_route(graph, arithmetic, answer, from, to) { panic("the route is wrong") }
-  answer
+  checked_route(graph, arithmetic, corridor, from, to)
 }
 
 // Lists up to `limit` of the walks that a pair's count is made of, or shows why it's infinite. They
@@ -108,8 +106,7 @@ pub fn best_summary_route<Node: Key + Copy + Owned, A: Arithmetic>(
   }
 
   corridor = corridor_inside(graph, arithmetic, boundary, from, to) else return :no_path
-  answer = best_along(corridor, graph.edges.map(edge => edge.label), arithmetic)
-  if not is_true_route(graph, arithmetic, answer, from, to) { panic("the route is wrong") }
+  answer = checked_route(graph, arithmetic, corridor, from, to)
   if not stay_inside(graph, boundary, answer.whole_walks()) { panic("the route isn't inside") }
   answer
 }
@@ -212,14 +209,55 @@ fn open_links<Node: Key + Copy + Owned, A: Arithmetic>(
   links
 }
 
+fn checked_route<Node: Key + Copy + Owned, A: Arithmetic>(
+  graph: Graph<Node, A.Value>,
+  arithmetic: A,
+  corridor: Corridor,
+  from: Node,
+  to: Node,
+) -> BestRoute<A.Value> fails Unroutable {
+  claim if succeeds { is_true_route(graph, arithmetic, result, from, to) }
+
+  // This refuses `Counted` even where the graph gives it nothing to choose between.
+  _ = is_better(arithmetic, arithmetic.empty_path(), arithmetic.empty_path())
+
+  // A value can be as long as its walk. A search would keep one for each node, and even working
+  // one out a second time to check it could double the time.
+  labels = graph.edges.map(edge => edge.label)
+  if unrivaled_walk(corridor, labels, arithmetic) is some(edges) {
+    if not is_open_walk(graph, arithmetic, edges, from, to) { panic("the route is wrong") }
+    value = value_in(graph, arithmetic, edges)
+    return if value == arithmetic.no_path() { :no_path } else { :found(Route { edges, value }) }
+  }
+
+  answer = best_along(corridor, labels, arithmetic)
+  if not is_true_route(graph, arithmetic, answer, from, to) { panic("the route is wrong") }
+  answer
+}
+
+// Returns the only way from the start to the end, if nothing can be gained by leaving it, and no
+// label on it needs explaining.
+fn unrivaled_walk<A: Arithmetic>(
+  corridor: Corridor,
+  labels: [A.Value],
+  arithmetic: A,
+) -> List<Size>? fails Unroutable {
+  places = try corridor.only_way()
+  endless = arithmetic.endless_value()
+  for link in corridor.links {
+    if endless is some(value) and labels[link.place] == value { return none }
+    helps = is_better(arithmetic, labels[link.place], arithmetic.empty_path())
+    if corridor.is_on_loop(link) and (helps or do_idle_loops_help(arithmetic)) { return none }
+  }
+
+  places
+}
+
 fn best_along<A: Arithmetic>(
   corridor: Corridor,
   labels: [A.Value],
   arithmetic: A,
 ) -> BestRoute<A.Value> fails Unroutable {
-  // This refuses `Counted` even where the graph gives it nothing to choose between.
-  _ = is_better(arithmetic, arithmetic.empty_path(), arithmetic.empty_path())
-
   if arithmetic.endless_value() is some(endless)
       and corridor.links.first_where(link => labels[link.place] == endless) is some(link) {
     return :endless(Cause.through(corridor, link))

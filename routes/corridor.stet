@@ -128,6 +128,27 @@ pub fn Corridor.shortest_walk_by(
   none
 }
 
+// Returns the places of the way from the start to the end, if the links form a tree. Each of its
+// branches may also have one link back.
+pub fn Corridor.only_way(self) -> List<Size>? {
+  var came_by = List<Link?>.filled(@exits.size, none), pending: List<Size> = [@start]
+  while pending.pop() is some(node) {
+    var way_back = came_by[node]?.from
+    for link in @exits[node] {
+      if link.to == way_back {
+        way_back = none
+      } else if link.to == @start or came_by[link.to] is not none {
+        return none
+      } else {
+        came_by[link.to] = link
+        pending.push(link.to)
+      }
+    }
+  }
+
+  trace_back(came_by, @start, @end)
+}
+
 // Returns the places of the walk down a tree, which has the link that each node was reached by.
 pub fn trace_back(came_by: [Link?], from: Size, to: Size) -> List<Size> {
   var places = List<Size>(), node = to

@@ -11,7 +11,7 @@ fn is_overrated<A: Arithmetic>(
   best: A.Value,
 ) -> Bool {
   if not corridor.links.any(link => corridor.is_on_loop(link)) { return false }
-  if arithmetic.repeat(arithmetic.empty_path()) != arithmetic.empty_path() {
+  if do_idle_loops_help(arithmetic) {
     return value_by_elimination(corridor, labels, arithmetic) != best
   }
 
@@ -23,6 +23,12 @@ fn is_overrated<A: Arithmetic>(
   // Rounding can also make the two differ, but then it does so without `repeat`.
   value = value_by_elimination(corridor, labels, arithmetic)
   value != best and value != value_by_elimination(corridor, labels, WithoutRepeats { arithmetic })
+}
+
+// Whether `repeat` gets something from a loop that's as good as staying put. If not, then the laws
+// say that it gets nothing from a worse one.
+fn do_idle_loops_help<A: Arithmetic>(arithmetic: A) -> Bool {
+  arithmetic.repeat(arithmetic.empty_path()) != arithmetic.empty_path()
 }
 
 // Gains that are still spreading after this many steps for each link are left to elimination.
