@@ -1,0 +1,49 @@
+// Counts paths in graphs whose nodes were added in different orders, which should make no
+// difference to the counts, and little to the time. test/large_counts.sh builds and runs it.
+import path_algebra { Count, Counted, Graph, Table, closure }
+import ./timing { cpu_time, expect_done }
+
+const size = 2000
+
+// Each node has an edge to the next two, so the counts are Fibonacci's numbers.
+fn stairs(order: [Int]) -> Graph<Int, Count> {
+  var graph = Graph<Int, Count>.new()
+  for node in order { graph.add_node(node) }
+  for from in 0..size {
+    for to in from + 1..min(from + 3, size) { graph.add_edge(from, to, Count.of(1)) }
+  }
+
+  graph
+}
+
+data WrongTable { job: Text }
+
+fn has_known_counts(table: Table<Int, Count>) -> Bool {
+  longest = "{table.get(0, size - 1) else panic("the graph has both")}"
+  table.get(0, 10) == Count.of(89)
+    and table.get(10, 0) == Count.of(0)
+    and longest.size == 418
+    and longest.starts_with("4224696333")
+    and longest.ends_with("2516817125")
+}
+
+fn check_order(job: Str, order: [Int], expected: Table<Int, Count>, limit: Duration) {
+  graph = stairs(order)
+  start = cpu_time()
+  table = closure(graph, Counted {})
+  expect_done(job, start, limit)
+  is_same = order.all(from => order.all(to => table.get(from, to) == expected.get(from, to)))
+  if table.nodes() != order or not is_same { fail WrongTable { job } }
+}
+
+fn main() {
+  in_order = List.filled_by(size, node => node)
+  start = cpu_time()
+  expected = closure(stairs(in_order.reversed()), Counted {})
+  limit = (cpu_time() - start) * 4
+  if expected.nodes() != in_order.reversed() or not has_known_counts(expected) {
+    fail WrongTable { job: "in reverse" }
+  }
+
+  check_order("in order", in_order, expected, limit)
+}
