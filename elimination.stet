@@ -9,8 +9,12 @@ part of path_algebra
 // memory once for each batch. The operations are just those of taking the nodes one by one.
 const batch_size = 32
 
-// A node that's being eliminated. `onward` has the part in parentheses above, for each j.
-data Pivot<Value> { node: Size, onward: List<Value> }
+// A node that's being eliminated. `onward` has the part in parentheses above, for a run of j
+// from `first` on. There's no path to the rest, and adding none would still copy their values.
+data Pivot<Value> { node: Size, first: Size, onward: List<Value> }
+
+// A run is made of whole blocks of this many columns, so that vector instructions stay aligned.
+const block_size = 32
 
 // Returns the value, for each pair, of the walks that have an edge and pass only through `order`.
 fn rows_after<Node: Key + Copy + Owned, A: Arithmetic>(
@@ -104,13 +108,32 @@ fn pivots_for<A: Arithmetic>(
     // The node's row has to be as it will be once the batch's earlier nodes are eliminated.
     var row = copy rows[node]
     apply_pivots(edit row, pivots, arithmetic)
-    laps = arithmetic.repeat(row[node])
-    pivot = Pivot { node, onward: row.map(value => arithmetic.extend(laps, value)) }
+    pivot = pivot_of(node, row, arithmetic)
     proof one_more_pivot(arithmetic, pivots, pivot, rows, batch[..at])
     pivots.push(pivot)
   }
 
   pivots
+}
+
+fn pivot_of<A: Arithmetic>(node: Size, row: [A.Value], arithmetic: A) -> Pivot<A.Value> {
+  spec s = arithmetic.semiring()
+
+  proved require node < row.size
+  claim result.node == node
+  claim every to in 0..row.size {
+    cell(arithmetic, result.onward, to - result.first)
+      == s.times(s.star(cell(arithmetic, row, node)), cell(arithmetic, row, to))
+  }
+
+  proof no_path_laws(s)
+  laps = arithmetic.repeat(row[node])
+  lowest = row.find_where(value => value != arithmetic.no_path())
+    else return Pivot { node, first: 0, onward: [] }
+  highest = row.find_last_where(value => value != arithmetic.no_path()) else panic("it has one")
+  first = lowest - lowest % block_size
+  end = min((highest + 1).round_up(block_size), row.size)
+  Pivot { node, first, onward: row[first..end].map(value => arithmetic.extend(laps, value)) }
 }
 
 fn apply_pivots<A: Arithmetic>(edit row: [A.Value], pivots: [Pivot<A.Value>], arithmetic: A) {
@@ -125,7 +148,9 @@ fn apply_pivots<A: Arithmetic>(edit row: [A.Value], pivots: [Pivot<A.Value>], ar
 
     arrival = copy row[pivot.node]
     proof no_path_laws(arithmetic.semiring())
-    if arrival != arithmetic.no_path() { add_detours(edit row, arrival, pivot.onward, arithmetic) }
+    if arrival == arithmetic.no_path() { continue }
+    end = pivot.first + pivot.onward.size
+    add_detours(edit row[pivot.first..end], arrival, pivot.onward, arithmetic)
   }
 }
 

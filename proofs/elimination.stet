@@ -74,8 +74,10 @@ spec fn applied<A: Arithmetic>(
   pivot = pivots.last() else return cell(arithmetic, row, to)
   earlier = pivots[..pivots.size - 1]
   s = arithmetic.semiring()
-  detour =
-    s.times(applied(arithmetic, row, earlier, pivot.node), cell(arithmetic, pivot.onward, to))
+  detour = s.times(
+    applied(arithmetic, row, earlier, pivot.node),
+    cell(arithmetic, pivot.onward, to - pivot.first),
+  )
   s.plus(applied(arithmetic, row, earlier, to), detour)
 }
 
@@ -105,7 +107,7 @@ proof fn one_more_pivot<A: Arithmetic>(
 
   require are_pivots(arithmetic, pivots, rows, batch), pivot.node < rows.size
   require every j in 0..rows.size {
-    cell(arithmetic, pivot.onward, j)
+    cell(arithmetic, pivot.onward, j - pivot.first)
       == s.times(laps, through(arithmetic, rows, batch, pivot.node, j))
   }
 
