@@ -31,6 +31,8 @@ None.
 - Staying put is a path, and a walk may visit a node twice.
 - A graph and its table list the nodes in the order that they were first mentioned, and a summary
   keeps that order.
+- Counting the paths of a graph with no loops takes about as long in whatever order its nodes were
+  added. `closure` picks its own order of elimination, and `closure_in_order` follows the caller's.
 - A second edge between two nodes is an alternative to the first, and doesn't replace it.
 - An edge labeled with `no_path`, such as a capacity or a count of 0, is as good as no edge.
 - A boundary may be empty, or name a node twice.

@@ -28,7 +28,20 @@ pub fn closure<Node: Key + Copy + Owned, A: Arithmetic>(
 ) -> Table<Node, A.Value> {
   claim is_closure(result, graph, arithmetic)
 
-  fill_table(graph, arithmetic, graph.nodes())
+  if not arithmetic.has_huge_values() { return fill_table(graph, arithmetic, graph.nodes()) }
+  fill_table(graph, arithmetic, downstream_first(graph, arithmetic))
+}
+
+// Puts each node after those that it leads to, unless they lead back. Eliminating a node that's on
+// no loop then changes just one row for each edge into it, however the nodes were added.
+fn downstream_first<Node: Key + Copy + Owned, A: Arithmetic>(
+  graph: Graph<Node, A.Value>,
+  arithmetic: A,
+) -> List<Node> {
+  claim is_reordering(result, graph.nodes())
+
+  ranks = rank_nodes(graph.nodes().size, open_links(graph, arithmetic))
+  graph.nodes().sorted_by(node => -ranks[graph.numbering.numbers[node]])
 }
 
 // The same, but it eliminates the nodes in the given order, which has to name each of them once.

@@ -58,6 +58,9 @@ pub trait Arithmetic {
   // Whether a walk that's behind at some node can't draw level, unless it's by rounding.
   internal keeps_every_lead(self) -> Bool uses nothing { false }
 
+  // Whether values can grow so large that it pays `closure` to work out an order of elimination.
+  internal has_huge_values(self) -> Bool uses nothing { false }
+
   // Whether going along `first` and then `second` is at least as good as an edge with `label`.
   internal is_detour_as_good(
     self,
