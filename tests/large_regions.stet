@@ -1,6 +1,7 @@
 // Summarizes networks of several regions at once, and then region by region. The labels have to be
 // the same, and asking once should take no more work. test/large_regions.sh builds and runs it.
 import path_algebra { Cheapest, Cost, Graph, summarize }
+import random
 import ./timing { cpu_time, expect_done }
 
 // Node v is in region v / region_size.
@@ -72,4 +73,36 @@ fn check_known_row() {
   }
 }
 
-fn main() { check_known_row() }
+type Layout = row | ring | star
+
+// Each node has `degree` edges within its region, and neighboring regions meet at `gates` places.
+fn drawn(layout: Layout, region_size: Size, degree: Int, gates: Int) -> Network {
+  var network = Network.new(10, region_size), rng = random.new(degree)
+  for from in 0..10 * region_size {
+    for _ in 0..degree {
+      to = from - from % region_size + rng.below(region_size)
+      network.costs.add_edge(from, to, Cost.of(1 + rng.below(100)))
+    }
+  }
+
+  for region in (if layout is :ring { 0 } else { 1 })..10 {
+    neighbor = if layout is :star { 0 } else { (region + 9) % 10 }
+    for _ in 0..gates {
+      gate = region * region_size + rng.below(region_size)
+      network.join(gate, neighbor * region_size + rng.below(region_size))
+    }
+  }
+
+  network
+}
+
+fn main() {
+  check_known_row()
+  for layout in Layout.all {
+    for (size, degree, gates) in [(1500, 4, 1), (500, 30, 8), (400, 400, 3)] {
+      boundary = List.filled_by(15, at => at * size * 2 / 3)
+      job = "a {layout} of regions of {size}, with {degree} edges a node"
+      _ = check(job, drawn(layout, size, degree, gates), boundary)
+    }
+  }
+}
