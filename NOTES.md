@@ -6,10 +6,11 @@ None.
 ## Rules that must always hold
 1. The value for a pair takes in every walk between them once, with its edges in order, and nothing
    else.
-2. With lawful, exact operations, the table is the same in any elimination order. 128 bits is enough
-   for a cost, so it's no breach that a larger sum panics in one order and isn't met in another.
+2. With lawful, exact operations, no pair's value depends on the order of elimination, or on the
+   order in which the nodes were added. 128 bits is enough for a cost, so it's no breach that a
+   larger sum panics in one order and isn't met in another.
 3. Removing interior nodes never changes the value between two boundary nodes, whether the summary
-   is the usual one or lean.
+   is the usual one or lean, and whether it's made all at once or region by region.
 4. A count is infinite exactly when a loop lies on some walk between the pair. A count that is only
    very large is exact. An edge that's labeled infinite counts as a loop.
 5. A cost never wraps or saturates, and a path that exists is never reported as missing because its
@@ -38,6 +39,8 @@ None.
 - A boundary may be empty, or name a node twice.
 - A summary has at most one edge for each pair, and none labeled `no_path`. An edge stands for the
   walks that meet no boundary node on the way, so take the summary's closure for a pair's value.
+- Summarizing large regions that meet at a few nodes takes at most about twice as long all at once as
+  region by region.
 - A negative capacity, or a probability that's outside 0 to 1 or NaN, fails where it's made.
 - A chance is kept as a logarithm, so its `probability()` may differ in the last digits from the
   number that it was made from. One that's too small for an F64 is still `is_possible()`.

@@ -163,14 +163,22 @@ fn reroute<A: Arithmetic>(
   }
 }
 
-// Picks the next node to bypass. Taking the one with the least work first (Markowitz's rule) keeps
-// a sparse graph sparse for longer.
+// Picks what to bypass next. Taking the node with the least work first (Markowitz's rule) keeps a
+// sparse graph sparse for longer.
 type Schedule {
   is_pending: List<Bool>,
   nodes_left: Size,
+  kept_count: Size,
   queue: Heap<Candidate>,
   changed: List<Size>,  // The nodes whose work has to be looked at again.
+  pause: Pause,
 }
+
+// After a vain search for a region, the next waits until much more work has been done than that
+// took, or until the network is plainly denser.
+data Pause { work_owed: Int = 0, denser_work: Int = 0 }
+
+type Step = alone(Size) | together(Region)
 
 // Bypassing a node joins each edge into it with each edge out of it. `work` counts those pairs.
 data Candidate { work: Int, node: Size }
@@ -178,26 +186,32 @@ data Candidate { work: Int, node: Size }
 // A step in a full table is about this many times as fast as one in a sparse table.
 const dense_speedup = 32
 
+// A node with less work than this is so quickly bypassed that no region would gain on it.
+const least_region_work = 256
+
 fn Schedule.new(take is_pending: List<Bool>) -> Schedule {
   size = is_pending.size
+  kept_count = is_pending.count(pending => not pending)
   Schedule {
     is_pending,
     nodes_left: size,
+    kept_count,
     queue: Heap(),
     changed: List.filled_by(size, node => node),
+    pause: Pause {},
   }
 }
 
-// Returns none once no node is pending, or a full table would be quicker for those that are.
-fn Schedule.next<Value: Copy + Owned>(edit self, network: Network<Value>) -> Size? {
+// Returns none once no node is pending, or one full table would be quicker for those that are.
+fn Schedule.next<Value: Copy + Owned>(edit self, network: Network<Value>) -> Step? {
   claim result is none or @nodes_left < old @nodes_left
-  claim if result is some(node) {
+  claim if result is some(:alone(node)) {
     node < @is_pending.size
       and old @is_pending[node]
       and @is_pending == (old @is_pending).with_item_at(node, false)
-  } else {
-    @is_pending == old @is_pending
   }
+
+  claim if result is none { @is_pending == old @is_pending }
 
   for node in @changed {
     if @is_pending[node] { @queue.push(network.candidate(node), is_easier) }
@@ -208,15 +222,49 @@ fn Schedule.next<Value: Copy + Owned>(edit self, network: Network<Value>) -> Siz
 
     // Queuing a node again leaves its stale entry behind.
     if not @is_pending[easiest.node] or easiest != network.candidate(easiest.node) { continue }
-    if easiest.work > @nodes_left * @nodes_left / dense_speedup { return none }
+
+    is_all_dense = easiest.work > @nodes_left * @nodes_left / dense_speedup
+    is_search_due = is_all_dense or @pause.work_owed <= 0 or easiest.work > @pause.denser_work
+    if is_search_due and @region_near(easiest, network) is some(region) {
+      for node in region.interior { @is_pending[node] = false }
+      @nodes_left -= region.interior.size
+      @changed = region.members.nodes
+      return :together(region)
+    }
+
+    if is_all_dense { return none }
 
     @is_pending[easiest.node] = false
     @nodes_left -= 1
     @changed = network.neighbors(easiest.node)
-    return easiest.node
+    @pause.work_owed -= easiest.work
+    return :alone(easiest.node)
   }
 
   none
+}
+
+// Looks for a region whose table would be twice as quick as bypassing its nodes one by one. One
+// that has nearly all the pending nodes is left for the last table.
+fn Schedule.region_near<Value: Copy + Owned>(
+  edit self,
+  easiest: Candidate,
+  network: Network<Value>,
+) -> Region? {
+  if easiest.work < least_region_work { return none }
+
+  pending_count = @nodes_left - @kept_count
+  most_members = min((easiest.work * dense_speedup / 2).isqrt(), pending_count * 3 / 4)
+  match take gather_members(easiest.node, network, @is_pending, most_members) {
+    :members(members) => {
+      @pause = Pause {}
+      Region.of(members, network, @is_pending)
+    }
+    :in_vain(reads) => {
+      @pause = Pause { work_owed: 32 * reads, denser_work: easiest.work * 5 / 4 }
+      none
+    }
+  }
 }
 
 fn is_easier(a: Candidate, b: Candidate) -> Bool { (a.work, a.node) < (b.work, b.node) }

@@ -19,7 +19,7 @@ import ./theory/swap { with_detour }
 import ./theory/values { Arc, any_order, direct, has_no_repeats, is_reordering, total, via }
 import ./theory/values { removal_keeps_totals }
 
-part graph, elimination, closure, network, summary, lean, laws
+part graph, elimination, closure, network, regions, summary, lean, laws
 part routes, routes/best_values, routes/repeats, routes/ties, routes/checks
 part arithmetics/cheapest, arithmetics/widest, arithmetics/likeliest
 part arithmetics/counted, arithmetics/reachable

@@ -40,6 +40,16 @@ test "a dense graph is left for the full table" {
   expect remove_sparsely(graph, Set.of([0]), Reachable {}).nodes() == graph.nodes()
 }
 
+test "only the last of several dense regions is left for the last table" {
+  var graph = Graph<Int, Bool>.new()
+  for from in 0..180 {
+    for to in 0..45 { graph.add_edge(from, from - from % 45 + to, true) }
+    if from % 45 == 0 { graph.add_edge(from, (from + 50) % 180, true) }
+  }
+
+  expect remove_sparsely(graph, Set.of([0]), Reachable {}).nodes().size <= 50
+}
+
 // Nothing proves that the checks on an answer are strict enough, so these give them wrong ones.
 fn triangle() -> Graph<Int, Cost> {
   var graph = Graph<Int, Cost>.new()

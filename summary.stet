@@ -15,7 +15,7 @@ pub UnknownNode<Node: Owned + Shown> is Shown {
 // boundary node on the way. So it can replace the graph inside a larger network, as long as the
 // rest of that network only touches the boundary.
 //
-// It only makes a full table once what's left is dense, so a graph such as a tree or a grid can be
+// It only makes a full table for a part that's dense, so a graph such as a tree or a grid can be
 // very large. One whose edges go anywhere at random turns dense early, and still takes some n³
 // steps.
 pub fn summarize<Node: Key + Copy + Owned, A: Arithmetic>(
@@ -97,10 +97,20 @@ fn remove_sparsely<Node: Key + Copy + Owned, A: Arithmetic>(
     invariant is_without(arithmetic, network, arcs, nodes, order)
     decreases schedule.nodes_left
 
-    node = schedule.next(network) else break
-    bypass(edit network, node, arithmetic)
-    removed.add(nodes[node])
-    spec order = order + [nodes[node]]
+    step = schedule.next(network) else break
+    match step {
+      :alone(node) => {
+        bypass(edit network, node, arithmetic)
+        removed.add(nodes[node])
+        spec order = order + [nodes[node]]
+      }
+      :together(region) => {
+        bypass_region(edit network, region, arithmetic)
+        gone = region.interior.map(node => nodes[node])
+        removed.extend(gone)
+        spec order = order + gone
+      }
+    }
   }
 
   var rest = Graph<Node, A.Value>.of_nodes(nodes.filter(node => not removed.has(node)))

@@ -1,6 +1,8 @@
 import path_algebra { Arithmetic, Capacity, Cheapest, Cost, Count, Counted, Edge, Graph }
 import path_algebra { UnknownNode, Widest, closure, summarize }
-import ./samples { Letter, Link, Node, Spelling, graph_of, large_graph, node_count, one_word }
+import random
+import ./samples { Letter, Link, Node, Spelling, Words, graph_of, large_graph, node_count }
+import ./samples { one_word }
 
 fn expect_same_between<A: Arithmetic>(
   boundary: [Int],
@@ -52,6 +54,30 @@ test "sparse and full tables give the same summary" (links: List<Link<Letter>>, 
 test "a graph that starts sparse and ends dense keeps every walk" {
   graph = large_graph(60, each(70, 120, 200), seed: each(1, 2)).map(one_word)
   expect_faithful(graph, Spelling { longest: 4 }, List.filled_by(12, at => at * 5))
+}
+
+// Each region of 45 has an edge from each node to each, so it gets a table of its own. Few of
+// those are short enough to be part of a longer word, which keeps the values small.
+fn dense_regions(seed: Int) -> Graph<Int, Words> {
+  var graph = Graph<Int, Words>.new(), rng = random.new(seed)
+  for from in 0..135 {
+    first = from - from % 45
+    for to in first..first + 45 {
+      letter = Letter.all[rng.below(3)]
+      graph.add_edge(from, to, if rng.below(12) == 0 { one_word(letter) } else { long_word() })
+    }
+  }
+
+  for _ in 0..6 { graph.add_edge(rng.below(135), rng.below(135), one_word(:a)) }
+  graph
+}
+
+fn long_word() -> Words { Map.of_pairs([("cab", 1)]) }
+
+test "regions that get tables of their own keep every walk" {
+  set_time_limit(120s)
+  graph = dense_regions(each(1, 2, 3))
+  expect_faithful(graph, Spelling { longest: 3 }, List.filled_by(9, at => at * 15))
 }
 
 test "a boundary that's too large for a table doesn't get one" {
