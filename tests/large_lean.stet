@@ -4,6 +4,7 @@ import path_algebra { Arithmetic, Capacity, Chance, Cheapest, Cost, Count, Count
 import path_algebra { Likeliest, Reachable, Widest, closure, summarize, summarize_lean }
 import random
 import ../demo/itinerary { Itinerary, Trip }
+import ./timing { cpu_time, expect_done }
 
 const size = 200
 
@@ -130,7 +131,37 @@ fn check_trips() {
   if lean.edges.size != 39_800 { fail WrongSummary { job: "trips" } }
 }
 
+const many = 1000
+
+// Like `complete`, but with many nodes, whose edges are added in order.
+fn crowd(label: fn(Int, Int) -> Int) -> Graph<Int, Int> {
+  var graph = Graph<Int, Int>.new()
+  for from in 0..many {
+    for to in 0..many {
+      if from != to { graph.add_edge(from, to, label(from, to)) }
+    }
+  }
+
+  graph
+}
+
+// A table of costs works out as many sums as there are detours, so it's the measure of the work.
+fn check_crowds() {
+  line = crowd((from, to) => (from - to).abs()).map(Cost.of)
+  var start = cpu_time()
+  _ = closure(line, Cheapest {})
+  limit = (cpu_time() - start) * 5
+
+  start = cpu_time()
+  edges = summarize_lean(line, Cheapest {}, line.nodes()).edges
+  expect_done("a long line", start, limit)
+  if edges.size != 1998 or edges.any(edge => edge.label != Cost.of(1)) {
+    fail WrongSummary { job: "a long line" }
+  }
+}
+
 fn main() {
+  check_crowds()
   check_line()
   check_trips()
   check_huge_counts()
