@@ -158,6 +158,30 @@ fn check_crowds() {
   if edges.size != 1998 or edges.any(edge => edge.label != Cost.of(1)) {
     fail WrongSummary { job: "a long line" }
   }
+
+  // Each of these has its detours somewhere else: anywhere, nearby, in a tie, or nowhere at all.
+  var rng = random.new(1)
+  check_crowd("random costs", crowd((_, _) => 1 + rng.below(1000)), limit)
+  check_crowd(
+    "a shuffled line",
+    crowd((from, to) => (from * 37 % many - to * 37 % many).abs()),
+    limit,
+  )
+  check_crowd("many ties", crowd((_, _) => rng.below(3)), limit)
+  check_crowd("no detours", crowd((_, _) => 10 + rng.below(10)), limit * 3 / 2)
+}
+
+fn check_crowd(job: Str, graph: Graph<Int, Int>, limit: Duration) {
+  costs = graph.map(Cost.of)
+  start = cpu_time()
+  lean = summarize_lean(costs, Cheapest {}, costs.nodes())
+  expect_done(job, start, limit)
+
+  before = closure(costs, Cheapest {})
+  after = closure(lean, Cheapest {})
+  if costs.edges.any(edge => before.get(edge.from, edge.to) != after.get(edge.from, edge.to)) {
+    fail WrongSummary { job }
+  }
 }
 
 fn main() {
