@@ -78,5 +78,6 @@ None.
 - If the needless edges can all be left out one at a time, each while it still has a detour, then
   they all are, whatever order the graph was built in.
 - With a boundary of 200 nodes, a lean summary takes at most about a second longer than the usual.
-  A caller's arithmetic with slow operations can take longer, as millions of detours are tried.
+  With 2,000 nodes in a line, it takes at most about half a minute. A caller's arithmetic with slow
+  operations can take longer, as millions of detours are tried.
 - A detour whose cost is beyond 128 bits may make a lean summary panic, as any such sum does.

@@ -49,7 +49,8 @@ fn without_needless_edges<Node: Key + Copy + Owned, A: Arithmetic>(
   spec all = is_kept
 
   // Edges go one at a time, so that each leaves a detour behind.
-  order = detours_first(index, is_spare, arithmetic)
+  lineup = detours_first(index, is_spare, arithmetic)
+  order = lineup.order
   for turn, place in reverse order {
     invariant is_kept.size == is_spare.size
     invariant every gone in 0..is_kept.size { is_kept[gone] or is_spare[gone] }
@@ -64,7 +65,12 @@ fn without_needless_edges<Node: Key + Copy + Owned, A: Arithmetic>(
       summary.nodes(),
     )
 
-    if is_spare[place] and is_needless(place, index, is_kept, arithmetic) {
+    if not is_spare[place] { continue }
+
+    // The detour that gave an edge its place in the order is still there, which saves a search.
+    has_detour = lineup.stops[place] is some(stop)
+      and is_outdone_by_way_of(stop, place, index, is_kept, arithmetic)
+    if has_detour or is_needless(place, index, is_kept, arithmetic) {
       spec before = is_kept
       is_kept[place] = false
       proof if before[place] {
@@ -78,81 +84,6 @@ fn without_needless_edges<Node: Key + Copy + Owned, A: Arithmetic>(
   lean = Graph { numbering: summary.numbering, edges: kept_items(summary.edges, is_kept) }
   proof kept_edges_are_lean(lean, summary, index.edges, all, is_kept, arithmetic)
   lean
-}
-
-// Lists each edge's place. Those that aren't spare come first, and as far as possible, each of the
-// others comes after both edges of a detour that's as good. If they're then left out from last to
-// first, none has to stay just because its detours went before it.
-fn detours_first<A: Arithmetic>(
-  index: EdgeIndex<A.Value>,
-  is_spare: [Bool],
-  arithmetic: A,
-) -> List<Size> {
-  claim every place in 0..is_spare.size { result.has(place) }
-  claim every place in result { place < is_spare.size }
-
-  var order = List<Size>(), stages = List.filled(is_spare.size, Stage.waiting)
-  for place in 0..is_spare.size {
-    invariant stages.size == is_spare.size and is_listing(order, stages)
-
-    if not is_spare[place] { enlist(edit order, edit stages, place) }
-  }
-
-  var turn = 0
-  for next in 0..is_spare.size {
-    invariant stages.size == is_spare.size and is_listing(order, stages)
-    invariant every place in 0..next { stages[place] is not :waiting }
-
-    while turn < order.size {
-      invariant stages.size == is_spare.size and is_listing(order, stages)
-      invariant every place in 0..next { stages[place] is not :waiting }
-
-      stages[order[turn]] = :usable
-      for place in outdone_through(order[turn], index, stages, arithmetic) {
-        invariant stages.size == is_spare.size and is_listing(order, stages)
-        invariant every done in 0..next { stages[done] is not :waiting }
-
-        enlist(edit order, edit stages, place)
-      }
-
-      turn += 1
-    }
-
-    // Any edges that still wait are only needless by way of each other, so one has to go first.
-    if stages[next] is :waiting { enlist(edit order, edit stages, next) }
-  }
-
-  order
-}
-
-// An edge is `usable` in detours once its turn in the list has come.
-type Stage = waiting | listed | usable
-
-fn enlist(edit order: List<Size>, edit stages: [Stage], place: Size) {
-  stages[place] = :listed
-  order.push(place)
-}
-
-// Returns the waiting edges that are no better than a detour along `leg` and another usable edge.
-fn outdone_through<A: Arithmetic>(
-  leg: Size,
-  index: EdgeIndex<A.Value>,
-  stages: [Stage],
-  arithmetic: A,
-) -> List<Size> {
-  edge = index.edges[leg]
-  var outdone = List<Size>()
-  for (place, second) in meeting(index.leaving[edge.from], index.leaving[edge.to]) {
-    if stages[place] is not :waiting or stages[second] is not :usable { continue }
-    if is_outdone(place, leg, second, index, arithmetic) { outdone.push(place) }
-  }
-
-  for (place, first) in meeting(index.entering[edge.to], index.entering[edge.from]) {
-    if stages[place] is not :waiting or stages[first] is not :usable { continue }
-    if is_outdone(place, first, leg, index, arithmetic) { outdone.push(place) }
-  }
-
-  outdone
 }
 
 fn kept_items<Item: Copy + Owned>(items: [Item], is_kept: [Bool]) -> List<Item> {
@@ -169,13 +100,17 @@ fn kept_items<Item: Copy + Owned>(items: [Item], is_kept: [Bool]) -> List<Item> 
 }
 
 // A summary's edges, with their nodes numbered. For each node, `leaving` and `entering` give the
-// place of the edge to or from each other node. They leave out loops, which no detour takes.
+// edge to or from each other node. They leave out loops, which no detour takes.
 type EdgeIndex<Value: Copy + Owned> {
   edges: List<Edge<Size, Value>>,
-  leaving: List<Map<Size, Size>>,
-  entering: List<Map<Size, Size>>,
+  leaving: List<Map<Size, Leg<Value>>>,
+  entering: List<Map<Size, Leg<Value>>>,
 }
   claim finds_edges(@leaving, @entering, @edges)
+
+// Having the label here keeps a node's side by side in memory, which makes a search five times as
+// fast.
+data Leg<Value> { place: Size, label: Value }
 
 fn index_of<Node: Key + Copy + Owned, Value: Copy + Owned>(
   summary: Graph<Node, Value>,
@@ -189,15 +124,15 @@ fn index_of<Node: Key + Copy + Owned, Value: Copy + Owned>(
     label: edge.label,
   })
 
-  var leaving = List.filled(summary.nodes().size, Map<Size, Size>()), entering = copy leaving
+  var leaving = List.filled(summary.nodes().size, Map<Size, Leg<Value>>()), entering = copy leaving
   prove has_no_parallels(edges)
   for place, edge in edges {
     invariant leaving.size == summary.nodes().size and entering.size == leaving.size
     invariant finds_edges(leaving, entering, edges[..place])
 
     if edge.from == edge.to { continue }
-    leaving[edge.from][edge.to] = place
-    entering[edge.to][edge.from] = place
+    leaving[edge.from][edge.to] = Leg { place, label: edge.label }
+    entering[edge.to][edge.from] = Leg { place, label: edge.label }
   }
 
   EdgeIndex { edges, leaving, entering }
@@ -219,37 +154,48 @@ fn is_needless<A: Arithmetic>(
     return arithmetic.repeat(edge.label) == arithmetic.empty_path()
   }
 
-  meeting(index.leaving[edge.from], index.entering[edge.to]).any(((first, second)) => {
-    is_kept[first] and is_kept[second] and is_outdone(place, first, second, index, arithmetic)
-  })
+  // This goes through the smaller map, so that a hub's edges aren't all read for each one of them.
+  firsts = index.leaving[edge.from]
+  seconds = index.entering[edge.to]
+  if firsts.size < seconds.size {
+    firsts.any((stop, first) => {
+      seconds.get(stop) is some(second) and outdoes(first, second, edge.label, is_kept, arithmetic)
+    })
+  } else {
+    seconds.any((stop, second) => {
+      firsts.get(stop) is some(first) and outdoes(first, second, edge.label, is_kept, arithmetic)
+    })
+  }
 }
 
-// Whether the detour along `first` and `second` is at least as good as the edge at `place`.
-fn is_outdone<A: Arithmetic>(
+// The same, but it only tries the detour by way of `stop`.
+fn is_outdone_by_way_of<A: Arithmetic>(
+  stop: Size,
   place: Size,
-  first: Size,
-  second: Size,
   index: EdgeIndex<A.Value>,
+  is_kept: [Bool],
   arithmetic: A,
 ) -> Bool {
-  edges = index.edges
-  arithmetic.is_detour_as_good(edges[first].label, edges[second].label, edges[place].label)
+  proved require is_kept.size == index.edges.size
+  claim if result { is_needless_at(index.edges, is_kept, place, arithmetic) }
+  claim if result { adds_nothing(index.edges, is_kept, place, arithmetic) }
+
+  edge = index.edges[place]
+  edge.from != edge.to
+    and index.leaving[edge.from].get(stop) is some(first)
+    and index.entering[edge.to].get(stop) is some(second)
+    and outdoes(first, second, edge.label, is_kept, arithmetic)
 }
 
-// For each node that both maps have, returns its edge from each. It goes through the smaller map,
-// so that a hub's edges aren't all read for each one of them.
-fn meeting(ones: Map<Size, Size>, others: Map<Size, Size>) -> List<(Size, Size)> {
-  claim every node, one in ones {
-    if others.get(node) is some(other) { result.has((one, other)) }
-  }
-
-  claim every pair in result {
-    any node, one in ones { one == pair.0 and others.get(node) == pair.1 }
-  }
-
-  if ones.size <= others.size {
-    ones.filter_map((node, one) => (one, try others.get(node)))
-  } else {
-    others.filter_map((node, other) => (try ones.get(node), other))
-  }
+// Whether both legs are kept, and going along them is at least as good as an edge with `label`.
+fn outdoes<A: Arithmetic>(
+  first: Leg<A.Value>,
+  second: Leg<A.Value>,
+  label: A.Value,
+  is_kept: [Bool],
+  arithmetic: A,
+) -> Bool {
+  is_kept[first.place]
+    and is_kept[second.place]
+    and arithmetic.is_detour_as_good(first.label, second.label, label)
 }

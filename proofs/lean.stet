@@ -125,33 +125,39 @@ spec fn is_renumbering<Node: Key + Copy + Owned, Value: Copy + Owned>(
 
 // The maps lead to each edge that isn't a loop from both of its ends, and to nothing else.
 spec fn finds_edges<Value>(
-  leaving: [Map<Size, Size>],
-  entering: [Map<Size, Size>],
+  leaving: [Map<Size, Leg<Value>>],
+  entering: [Map<Size, Leg<Value>>],
   edges: [Edge<Size, Value>],
 ) -> Bool {
   (every place, edge in edges {
     edge.from == edge.to
       or (edge.from < leaving.size
-        and leaving[edge.from].get(edge.to) == place
+        and leaving[edge.from].get(edge.to) is some(exit)
+        and exit.place == place
         and edge.to < entering.size
-        and entering[edge.to].get(edge.from) == place)
+        and entering[edge.to].get(edge.from) is some(entry)
+        and entry.place == place)
   })
     and (every from, exits in leaving {
-      every to, place in exits {
-        from != to and place < edges.size and edges[place].from == from and edges[place].to == to
-      }
+      every to, leg in exits { is_leg(leg, from, to, edges) }
     })
     and (every to, entries in entering {
-      every from, place in entries {
-        from != to and place < edges.size and edges[place].from == from and edges[place].to == to
-      }
+      every from, leg in entries { is_leg(leg, from, to, edges) }
     })
 }
 
-// The list has just the places of the edges that aren't waiting.
-spec fn is_listing(order: [Size], stages: [Stage]) -> Bool {
-  (every place in order { place < stages.size })
-    and every place in 0..stages.size { stages[place] is :waiting or order.has(place) }
+spec fn is_leg<Value>(leg: Leg<Value>, from: Int, to: Int, edges: [Edge<Size, Value>]) -> Bool {
+  from != to
+    and leg.place < edges.size
+    and edges[leg.place].from == from
+    and edges[leg.place].to == to
+    and identical(edges[leg.place].label, leg.label)
+}
+
+// The list has the place of each edge that isn't waiting, and only places of edges.
+spec fn is_listing(order: [Size], is_waiting: [Bool]) -> Bool {
+  (every place in order { place < is_waiting.size })
+    and every place in 0..is_waiting.size { is_waiting[place] or order.has(place) }
 }
 
 proof fn kept_edges_are_lean<Node: Key + Copy + Owned, A: Arithmetic>(

@@ -1,6 +1,6 @@
 #!/bin/sh
-# Each lean summary takes about half a second longer than the usual one. Work that had grown by
-# another factor of the boundary's size would far exceed this loose limit on the whole run.
+# No lean summary here takes more than a few seconds. Work that had grown by another factor of the
+# boundary's size would far exceed this loose limit on the whole run.
 set -eu
 
 work=$(mktemp -d)
