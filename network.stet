@@ -205,19 +205,19 @@ fn Schedule.new(take is_pending: List<Bool>) -> Schedule {
 // Returns none once no node is pending, or one full table would be quicker for those that are.
 fn Schedule.next<Value: Copy + Owned>(edit self, network: Network<Value>) -> Step? {
   claim result is none or @nodes_left < old @nodes_left
-  claim if result is some(:alone(node)) {
-    node < @is_pending.size
-      and old @is_pending[node]
-      and @is_pending == (old @is_pending).with_item_at(node, false)
+  claim match result {
+    none => @is_pending == old @is_pending
+    some(:alone(node)) => are_done(@is_pending, old @is_pending, [node])
+    some(:together(region)) =>
+      is_region_of(region, network) and are_done(@is_pending, old @is_pending, region.interior)
   }
-
-  claim if result is none { @is_pending == old @is_pending }
 
   for node in @changed {
     if @is_pending[node] { @queue.push(network.candidate(node), is_easier) }
   }
 
   while @queue.pop(is_easier) is some(easiest) {
+    invariant @is_pending == old @is_pending and @nodes_left == old @nodes_left
     decreases @queue.size
 
     // Queuing a node again leaves its stale entry behind.
@@ -226,9 +226,9 @@ fn Schedule.next<Value: Copy + Owned>(edit self, network: Network<Value>) -> Ste
     is_all_dense = easiest.work > @nodes_left * @nodes_left / dense_speedup
     is_search_due = is_all_dense or @pause.work_owed <= 0 or easiest.work > @pause.denser_work
     if is_search_due and @region_near(easiest, network) is some(region) {
-      for node in region.interior { @is_pending[node] = false }
+      mark_done(edit @is_pending, region.interior)
       @nodes_left -= region.interior.size
-      @changed = region.members.nodes
+      @changed = region.rim + [easiest.node]
       return :together(region)
     }
 
@@ -251,6 +251,13 @@ fn Schedule.region_near<Value: Copy + Owned>(
   easiest: Candidate,
   network: Network<Value>,
 ) -> Region? {
+  claim identical(self, Schedule { ..old self, pause: @pause })
+  claim if result is some(region) {
+    is_region_of(region, network)
+      and region.interior.size > 0
+      and every node in region.interior { node < @is_pending.size and @is_pending[node] }
+  }
+
   if easiest.work < least_region_work { return none }
 
   pending_count = @nodes_left - @kept_count
@@ -258,12 +265,25 @@ fn Schedule.region_near<Value: Copy + Owned>(
   match take gather_members(easiest.node, network, @is_pending, most_members) {
     :members(members) => {
       @pause = Pause {}
-      Region.of(members, network, @is_pending)
+      region = Region.among(members, network, @is_pending)
+      if region.interior.is_empty() { panic("some of the members have no other neighbor") }
+      region
     }
     :in_vain(reads) => {
       @pause = Pause { work_owed: 32 * reads, denser_work: easiest.work * 5 / 4 }
       none
     }
+  }
+}
+
+fn mark_done(edit is_pending: [Bool], nodes: [Size]) {
+  proved require every node in nodes { node < is_pending.size and is_pending[node] }
+  claim are_done(is_pending, old is_pending, nodes)
+
+  for at, node in nodes {
+    invariant are_done(is_pending, old is_pending, nodes[..at])
+
+    is_pending[node] = false
   }
 }
 

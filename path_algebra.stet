@@ -24,7 +24,7 @@ part graph, elimination, closure, network, regions, summary, lean, lineup, laws
 part routes, routes/best_values, routes/repeats, routes/ties, routes/checks
 part arithmetics/cheapest, arithmetics/widest, arithmetics/likeliest
 part arithmetics/counted, arithmetics/reachable
-part proofs/causes, proofs/elimination, proofs/lean, proofs/summary
+part proofs/causes, proofs/elimination, proofs/lean, proofs/regions, proofs/summary
 
 // Says how the values of paths join and combine. A value stands for a whole set of walks between
 // two nodes, such as the least of their costs or how many there are.

@@ -3,8 +3,8 @@
 
 part of path_algebra
 
-// The `interior` nodes are to be bypassed together. They and all their neighbors are `members`.
-type Region { members: Numbering<Size>, interior: List<Size> }
+// The `interior` nodes are to be bypassed together, and the `rim` has their other neighbors.
+type Region { interior: List<Size>, rim: List<Size> }
 
 // With fewer nodes to bypass, filling a region's table and reading it back doesn't pay.
 const least_interior = 32
@@ -57,53 +57,152 @@ fn gather_members<Value: Copy + Owned>(
 
 fn Network.degree(self, node: Size) -> Int { @sources[node].size + @leaving[node].size }
 
-fn Region.of<Value: Copy + Owned>(
-  take members: Numbering<Size>,
+// The interior is the pending members whose neighbors are all members.
+fn Region.among<Value: Copy + Owned>(
+  members: Numbering<Size>,
   network: Network<Value>,
   is_pending: [Bool],
 ) -> Region {
   require every node in members.nodes { node < network.leaving.size and node < is_pending.size }
 
-  interior = members.nodes.filter(node => {
-    is_pending[node]
-      and network.sources[node].all(from => members.numbers.has(from))
-      and network.leaving[node].all((to, _) => members.numbers.has(to))
-  })
+  claim is_region_of(result, network)
+  claim every node in result.interior { node < is_pending.size and is_pending[node] }
 
-  Region { members, interior }
+  interior = members.nodes.filter(node => is_pending[node] and network.is_among(node, members))
+  inside = Set.of(interior)
+  rim = members.nodes.filter(node => not inside.has(node) and network.touches(node, interior))
+  prove every node in interior {
+    every other: Size {
+      if network.are_joined(node, other) and not interior.has(other) {
+        network.are_joined(other, node) and members.nodes.has(other) and rim.has(other)
+      }
+    }
+  }
+
+  Region { interior, rim }
+}
+
+// Whether all of a node's neighbors are members.
+fn Network.is_among(self, node: Size, members: Numbering<Size>) -> Bool {
+  claim if result {
+    every other: Size {
+      if @are_joined(node, other) { members.numbers.has(other) }
+    }
+  }
+
+  @sources[node].all(from => members.numbers.has(from))
+    and @leaving[node].all((to, _) => members.numbers.has(to))
+}
+
+fn Network.touches(self, node: Size, others: [Size]) -> Bool {
+  claim result == any other in others { @are_joined(node, other) }
+
+  others.any(other => @leaving[node].has(other) or @leaving[other].has(node))
 }
 
 // Replaces the edges of a region's interior with ones that go around it.
 fn bypass_region<A: Arithmetic>(edit network: Network<A.Value>, region: Region, arithmetic: A) {
-  members = region.members
-  var rows = members.nodes.map(from => {
-    members.nodes.map(to => copy network.leaving[from].get(to) else arithmetic.no_path())
-  })
+  proved require is_region_of(region, network)
+  claim is_bypassed(arithmetic, network, old network, region)
 
-  eliminate(edit rows, region.interior.map(node => members.numbers[node]), arithmetic)
-
-  interior = Set.of(region.interior)
-  rim = members.nodes.filter(node => not interior.has(node))
+  rim = region.rim
+  rows = rows_around(network, region, arithmetic)
   cut_out(edit network, region.interior, rim)
-  for from in rim {
-    for to in rim {
-      value = rows[members.numbers[from]][members.numbers[to]]
-      relabel(edit network, from, to, value, arithmetic)
+  spec cut = network
+  for i, from in rim {
+    invariant is_relabeled(arithmetic, network, cut, old network, region, i, 0)
+
+    for j, to in rim {
+      invariant is_relabeled(arithmetic, network, cut, old network, region, i, j)
+
+      relabel(edit network, from, to, rows[i][j], arithmetic)
     }
   }
 }
 
-// Removes each edge of the `interior` nodes, whose other neighbors are all in `rim`.
-fn cut_out<Value: Copy + Owned>(edit network: Network<Value>, interior: [Size], rim: [Size]) {
-  for node in interior { network.leaving[node] = Map() }
-  for neighbor in rim {
-    for node in interior {
-      _ = network.leaving[neighbor].swap_remove(node)
-      network.sources[neighbor].swap_remove(node)
+// Returns a table that begins with the rim, and has had the interior eliminated from it.
+fn rows_around<A: Arithmetic>(
+  network: Network<A.Value>,
+  region: Region,
+  arithmetic: A,
+) -> List<List<A.Value>> {
+  spec rim = region.rim
+
+  proved require is_enclosed(network, region.interior, rim)
+  claim is_square(result, rim.size + region.interior.size)
+  claim every i in 0..rim.size {
+    every j in 0..rim.size {
+      arithmetic.meaning(result[i][j])
+        == around(arithmetic, network, region.interior, rim[i], rim[j])
     }
   }
 
-  for node in interior { network.sources[node] = Set() }
+  members = region.rim + region.interior
+  var rows = members.map(from => members.map(to => label_of(network, from, to, arithmetic)))
+  numbers = List<Size>.filled_by(region.interior.size, at => region.rim.size + at)
+  prove holds_links(arithmetic, rows, network, members)
+  prove every i in 0..rim.size {
+    every j in 0..rim.size {
+      through(arithmetic, rows, numbers, i, j)
+        == around(arithmetic, network, region.interior, rim[i], rim[j])
+    }
+  } by {
+    through_is_around(arithmetic, rows, numbers, network, members, region.interior, i, j)
+  }
+
+  eliminate(edit rows, numbers, arithmetic)
+  rows
+}
+
+fn label_of<A: Arithmetic>(
+  network: Network<A.Value>,
+  from: Size,
+  to: Size,
+  arithmetic: A,
+) -> A.Value {
+  claim arithmetic.meaning(result) == link(arithmetic, network, from, to)
+
+  network.leaving[from].get(to) else arithmetic.no_path()
+}
+
+// Removes each edge of the `interior` nodes.
+fn cut_out<Value: Copy + Owned>(edit network: Network<Value>, interior: [Size], rim: [Size]) {
+  proved require is_enclosed(network, interior, rim)
+  claim is_cut(network, old network, interior, interior, rim)
+
+  for at, node in interior {
+    invariant is_cut(network, old network, interior[..at], interior, [])
+
+    network.leaving[node] = Map()
+  }
+
+  for at, neighbor in rim {
+    invariant is_cut(network, old network, interior, interior, rim[..at])
+
+    spec before = network
+    for done, node in interior {
+      invariant is_cut(network, before, [], interior[..done], [neighbor])
+      invariant is_cut(before, old network, interior, interior, rim[..at])
+
+      disconnect(edit network, neighbor, node)
+    }
+  }
+
+  for node in interior {
+    invariant is_cut(network, old network, interior, interior, rim)
+
+    network.sources[node] = Set()
+  }
+}
+
+// Removes any edge to a node that has lost its exits, and forgets the one that came from it.
+fn disconnect<Value: Copy + Owned>(edit network: Network<Value>, neighbor: Size, node: Size) {
+  proved require neighbor < network.size() and node < network.size()
+  proved require not network.has_link(node, neighbor)
+  claim is_cut(network, old network, [], [node], [neighbor])
+
+  _ = network.leaving[neighbor].swap_remove(node)
+  network.sources[neighbor].swap_remove(node)
 }
 
 // Adds an edge, or replaces the one that's there.
@@ -114,6 +213,15 @@ fn relabel<A: Arithmetic>(
   value: A.Value,
   arithmetic: A,
 ) {
+  proved require from < network.size() and to < network.size()
+  claim network.size() == (old network).size()
+  claim link(arithmetic, network, from, to) == arithmetic.meaning(value)
+  claim every i: Size {
+    every j: Size {
+      (i == from and j == to) or is_same_link(network, old network, i, j)
+    }
+  }
+
   if value == arithmetic.no_path() and not network.leaving[from].has(to) { return }
   network.leaving[from][to] = value
   network.sources[to].add(from)

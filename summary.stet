@@ -105,8 +105,10 @@ fn remove_sparsely<Node: Key + Copy + Owned, A: Arithmetic>(
         spec order = order + [nodes[node]]
       }
       :together(region) => {
+        spec before = network
         bypass_region(edit network, region, arithmetic)
         gone = region.interior.map(node => nodes[node])
+        proof one_more_region(arithmetic, network, before, region, arcs, nodes, order, gone)
         removed.extend(gone)
         spec order = order + gone
       }

@@ -110,6 +110,15 @@ spec fn is_without<Node: Equal, A: Arithmetic>(
   }
 }
 
+// These nodes were pending and no longer are, and the others are as they were.
+spec fn are_done(is_pending: [Bool], was_pending: [Bool], nodes: [Size]) -> Bool {
+  is_pending.size == was_pending.size
+    and (every node in nodes { node < was_pending.size and was_pending[node] })
+    and every node in 0..is_pending.size {
+      is_pending[node] == (was_pending[node] and not nodes.has(node))
+    }
+}
+
 spec fn direct_between<Node: Key + Copy + Owned, A: Arithmetic>(
   graph: Graph<Node, A.Value>,
   arithmetic: A,
