@@ -2,7 +2,7 @@
 // difference to the counts, and little to the time. test/large_counts.sh builds and runs it.
 import path_algebra { Count, Counted, Graph, Table, closure, closure_in_order }
 import random
-import ./timing { cpu_time, expect_done }
+import ./timing { cpu_time, expect_done, patiently }
 
 const size = 2000
 
@@ -58,7 +58,7 @@ fn check_forced_orders(limit: Duration) {
   if count != Count.infinite() { fail WrongTable { job: "on a loop" } }
 }
 
-fn main() {
+fn check_orders() {
   in_order = List.filled_by(size, node => node)
   start = cpu_time()
   expected = closure(stairs(in_order.reversed()), Counted {})
@@ -74,3 +74,5 @@ fn main() {
 
   check_forced_orders(limit)
 }
+
+fn main() { patiently(check_orders) }

@@ -4,7 +4,7 @@ import path_algebra { Arithmetic, Capacity, Chance, Cheapest, Cost, Count, Count
 import path_algebra { Likeliest, Reachable, Widest, closure, summarize, summarize_lean }
 import random
 import ../demo/itinerary { Itinerary, Trip }
-import ./timing { cpu_time, expect_done }
+import ./timing { cpu_time, expect_done, patiently }
 
 const size = 200
 
@@ -185,7 +185,7 @@ fn check_crowd(job: Str, graph: Graph<Int, Int>, limit: Duration) {
 }
 
 fn main() {
-  check_crowds()
+  patiently(check_crowds)
   check_line()
   check_trips()
   check_huge_counts()

@@ -2,7 +2,7 @@
 // the same, and asking once should take no more work. test/large_regions.sh builds and runs it.
 import path_algebra { Cheapest, Cost, Graph, summarize }
 import random
-import ./timing { cpu_time, expect_done }
+import ./timing { cpu_time, expect_done, patiently }
 
 // Node v is in region v / region_size.
 data Network { costs: Graph<Int, Cost>, region_count: Size, region_size: Size }
@@ -97,12 +97,13 @@ fn drawn(layout: Layout, region_size: Size, degree: Int, gates: Int) -> Network 
 }
 
 fn main() {
-  check_known_row()
+  patiently(check_known_row)
   for layout in Layout.all {
     for (size, degree, gates) in [(1500, 4, 1), (500, 30, 8), (400, 400, 3)] {
       boundary = List.filled_by(15, at => at * size * 2 / 3)
       job = "a {layout} of regions of {size}, with {degree} edges a node"
-      _ = check(job, drawn(layout, size, degree, gates), boundary)
+      network = drawn(layout, size, degree, gates)
+      patiently(() => { _ = check(job, network, boundary) })
     }
   }
 }

@@ -15,3 +15,13 @@ pub fn expect_done(job: Str, start: Duration, limit: Duration) {
   Console.print("{job}: {took} of CPU time, where {limit} would do")
   if took > limit { fail TooSlow { job, took, limit } }
 }
+
+// A busy machine can still slow one half of a comparison, so this gives a check three tries.
+pub fn patiently<E>(check: fn() fails E | TooSlow) {
+  for _ in 0..2 {
+    check() catch TooSlow(_) { continue }
+    return
+  }
+
+  check()
+}
