@@ -128,25 +128,23 @@ pub fn Corridor.shortest_walk_by(
   none
 }
 
-// Returns the places of the way from the start to the end, if the links form a tree. Each of its
-// branches may also have one link back.
+// Returns the places of the way from the start to the end, if the links form a chain between them.
+// Each step of it may also have one link back.
 pub fn Corridor.only_way(self) -> List<Size>? {
-  var came_by = List<Link?>.filled(@exits.size, none), pending: List<Size> = [@start]
-  while pending.pop() is some(node) {
-    var way_back = came_by[node]?.from
-    for link in @exits[node] {
-      if link.to == way_back {
-        way_back = none
-      } else if link.to == @start or came_by[link.to] is not none {
-        return none
-      } else {
-        came_by[link.to] = link
-        pending.push(link.to)
-      }
+  var places = List<Size>(), node = @start, previous: Size? = none
+  loop {
+    onward = @exits[node].filter(link => link.to != previous)
+    if @exits[node].size > onward.size + 1 { return none }
+    if node == @end {
+      return if onward.is_empty() { places } else { none }
     }
-  }
 
-  trace_back(came_by, @start, @end)
+    // If each node has one way on, none can be met twice, as they all lead to the end.
+    [link] = onward else return none
+    places.push(link.place)
+    previous = node
+    node = link.to
+  }
 }
 
 // Returns the places of the walk down a tree, which has the link that each node was reached by.

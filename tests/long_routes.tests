@@ -20,18 +20,15 @@ test "a route along a chain of 8,000 takes tens of megabytes at most" {
   expect "{route.value}" == "road, ".repeat(7999) + "for 403900"
 }
 
-data Chain { is_two_way: Bool, has_side_roads: Bool, seed: Int }
+data Chain { is_two_way: Bool, seed: Int }
 
 const last = 599
 
-// Each road's label is its toll. They're added in a shuffled order.
+// Each road's label is its toll. They're added in a shuffled order, with some dead ends.
 fn Chain.roads(self) -> Graph<Int, Int> {
   var pairs = List.filled_by(last, node => (node, node + 1)), rng = random.new(@seed)
-  if @has_side_roads {
-    pairs.append(List.filled_by(20, at => (rng.below(last), -1 - at)))
-  }
-
   if @is_two_way { pairs.append(pairs.map(((from, to)) => (to, from))) }
+  pairs.append(List.filled_by(20, at => (rng.below(last), -1 - at)))
   rng.shuffle(edit pairs)
 
   var graph = Graph<Int, Int>.new()
@@ -43,14 +40,17 @@ type Inset = Int where 0 <= it <= 50
 
 test "a route along any chain takes memory in proportion to its length" (
   chain: Chain,
-  from: Inset,
-  short_by: Inset,
+  insets: (Inset, Inset),
   is_summarized: Bool,
 ) {
   set_time_limit(120s)
   roads = chain.roads()
   trips = roads.map(toll => Trip.along("road", toll))
-  to = last - short_by
+
+  // On a two-way chain, a pair's walks can go beyond its ends, and then README.md's limit applies.
+  is_whole = chain.is_two_way and not is_summarized
+  from = if is_whole { 0 } else { Int(insets.0) }
+  to = if is_whole { last } else { last - insets.1 }
   answer = tasks.isolated(limits: Limits { memory: 2000 * last }, () => {
     if is_summarized {
       best_summary_route(trips, Itinerary {}, [from, to], from, to)

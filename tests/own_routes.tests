@@ -60,6 +60,24 @@ test "an arithmetic that combines its values is refused" {
   expect best_route(words, Spelling { longest: 2 }, "a", "b") fails :combines_values
 }
 
+// Which kinds of vehicle can get through, one to a bit.
+data Vehicles {}
+
+Vehicles is Arithmetic {
+  Value = u8
+
+  fn no_path(self) -> u8 { 0 }
+  fn empty_path(self) -> u8 { 255 }
+  fn extend(self, first: u8, second: u8) -> u8 { first & second }
+  fn choose(self, one: u8, other: u8) -> u8 { one | other }
+  fn repeat(self, _lap: u8) -> u8 { 255 }
+}
+
+test "it's refused although the values that it combines are a side road's" {
+  graph = graph_from<u8>([("a", "b", 1), ("b", "a", 1), ("a", "x", 2), ("x", "a", 2)])
+  expect best_route(graph, Vehicles {}, "a", "b") fails :combines_values
+}
+
 // The least toll, where all from `cap` up are the same. If `is_budget`, those can't be paid at all.
 data Capped { cap: Int, is_budget: Bool }
 
