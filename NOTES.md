@@ -59,6 +59,7 @@ None.
 - A caller's own arithmetic is refused a route if it's seen to choose neither of two values, or a
   loop between the pair helps, whether by a lap of it or only by its `repeat`. What's off every walk
   between the pair doesn't matter.
+- If a caller's arithmetic rounds, a loop that's idle but for rounding may be taken to help.
 - `Counted` is refused a best route wherever there's a path. Its walks are listed instead.
 - A negative limit on walks is the caller's mistake, and panics.
 - A refusal names the first of the two ends that isn't in the graph. Failing that, it names a
