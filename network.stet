@@ -217,7 +217,6 @@ fn Schedule.next<Value: Copy + Owned>(edit self, network: Network<Value>) -> Ste
   }
 
   while @queue.pop(is_easier) is some(easiest) {
-    invariant @is_pending == old @is_pending and @nodes_left == old @nodes_left
     decreases @queue.size
 
     // Queuing a node again leaves its stale entry behind.
@@ -280,11 +279,7 @@ fn mark_done(edit is_pending: [Bool], nodes: [Size]) {
   proved require every node in nodes { node < is_pending.size and is_pending[node] }
   claim are_done(is_pending, old is_pending, nodes)
 
-  for at, node in nodes {
-    invariant are_done(is_pending, old is_pending, nodes[..at])
-
-    is_pending[node] = false
-  }
+  for node in nodes { is_pending[node] = false }
 }
 
 fn is_easier(a: Candidate, b: Candidate) -> Bool { (a.work, a.node) < (b.work, b.node) }

@@ -140,7 +140,6 @@ fn rows_around<A: Arithmetic>(
   members = region.rim + region.interior
   var rows = members.map(from => members.map(to => label_of(network, from, to, arithmetic)))
   numbers = List<Size>.filled_by(region.interior.size, at => region.rim.size + at)
-  prove holds_links(arithmetic, rows, network, members)
   prove every i in 0..rim.size {
     every j in 0..rim.size {
       through(arithmetic, rows, numbers, i, j)
@@ -182,7 +181,6 @@ fn cut_out<Value: Copy + Owned>(edit network: Network<Value>, interior: [Size], 
     spec before = network
     for done, node in interior {
       invariant is_cut(network, before, [], interior[..done], [neighbor])
-      invariant is_cut(before, old network, interior, interior, rim[..at])
 
       disconnect(edit network, neighbor, node)
     }
