@@ -67,7 +67,8 @@ None.
 - On a grid of 90,000 nodes or a chain of a million, a route or a loop takes no longer than about a
   summary does, but for the cases that README.md lists. Listing a few walks takes no longer for
   there being many more.
-- A route along a chain takes memory in proportion to its length, even if its value lists its roads.
+- A route along a one-way chain takes memory in proportion to its length, even if its value lists
+  its roads. So does one from end to end of a two-way chain.
 - An edge between two different nodes is needless if the summary has a detour that's at least as
   good: two edges by way of a third node, whose value is what choosing between it and the label
   gives. Chances that tie but for rounding may go either way.
