@@ -39,8 +39,8 @@ None.
 - A boundary may be empty, or name a node twice.
 - A summary has at most one edge for each pair, and none labeled `no_path`. An edge stands for the
   walks that meet no boundary node on the way, so take the summary's closure for a pair's value.
-- Summarizing large regions that meet at a few nodes takes at most about twice as long all at once as
-  region by region.
+- Summarizing large regions that meet at a few nodes takes at most about twice as long all at once
+  as region by region.
 - A negative capacity, or a probability that's outside 0 to 1 or NaN, fails where it's made.
 - A chance is kept as a logarithm, so its `probability()` may differ in the last digits from the
   number that it was made from. One that's too small for an F64 is still `is_possible()`.
@@ -56,9 +56,9 @@ None.
   neither the part before that edge nor the part after does.
 - The same question always gets the same explanation of an endless value. If there's both a loop and
   an edge that's labeled unbounded or infinite, it's a walk through the edge.
-- A caller's own arithmetic is refused a route if it's seen to choose neither of two values, or a
-  loop between the pair helps, whether by a lap of it or only by its `repeat`. What's off every walk
-  between the pair doesn't matter.
+- A caller's own arithmetic is refused a route if it's seen to choose neither of two values, if a
+  loop between the pair is seen to help, or if a loop's `repeat` gives the pair a value that no walk
+  has. What's off every walk between the pair doesn't matter.
 - If a caller's arithmetic rounds, a loop that's idle but for rounding may be taken to help.
 - `Counted` is refused a best route wherever there's a path. Its walks are listed instead.
 - A negative limit on walks is the caller's mistake, and panics.
@@ -75,8 +75,8 @@ None.
 - An edge from a node to itself is needless if its `repeat` is `empty_path`.
 - A lean summary is refused as the usual one is. It has all of that one's nodes, and keeps the order
   of its nodes and edges. The same question always gets the same answer.
-- In a lean summary, keeping values comes first. Where edges tie and are needless only by way of each
-  other, some stay, and so may an edge whose detour went in such a tie.
+- In a lean summary, keeping values comes first. Where edges tie and are needless only by way of
+  each other, some stay, and so may an edge whose detour went in such a tie.
 - If the needless edges can all be left out one at a time, each while it still has a detour, then
   they all are, whatever order the graph was built in.
 - With a boundary of 200 nodes, a lean summary takes at most about a second longer than the usual.
