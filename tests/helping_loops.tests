@@ -4,7 +4,7 @@ import path_algebra { Arithmetic, BestRoute, Cheapest, Cost, Graph, Unroutable, 
 import path_algebra { best_summary_route, check_laws, closure, summarize }
 import ./own_routes { FreeLoopsHelp, Fullest, Longest }
 import ./samples { Link, graph_of }
-import ./walk_model { Question, expect_best, found, graph_from, label_between }
+import ./walk_model { Question, found, graph_from, label_between, short_walks, value_of }
 
 // The highest peak that a walk can take in. A loop with any height counts as 999.
 data Highest {}
@@ -40,6 +40,21 @@ test "a loop that's idle or off the way leaves the route alone" {
   graph = graph_from([("a", "b", 5), ("b", "b", 0), ("b", "c", 5), ("a", "d", 1), ("d", "d", 7)])
   expect closure(graph, Highest {}).get("a", "c") == 5
   expect best_route(graph, Highest {}, "a", "c") == found([0, 2], 5)
+}
+
+test "a route may take a lap, if another walk has the same value" {
+  graph = graph_from<Int?>([
+    ("b", "c", 1),
+    ("a", "b", 2),
+    ("b", "b", 2),
+    ("x", "b", 1),
+    ("a", "x", 4),
+    ("y", "c", 1),
+    ("b", "y", 4),
+  ])
+
+  expect closure(graph, Fullest {}).get("a", "c") is some(some(5))
+  expect best_route(graph, Fullest {}, "a", "c") == found<Int?>([1, 2, 0], 5)
 }
 
 // A walk is worth its strongest impression, good or bad. So a bad edge can hide a good loop.
@@ -99,7 +114,15 @@ fn expect_best_or_refusal<A: Arithmetic, E>(
     return
   }
 
-  expect_best(graph, arithmetic, question, value, answer)
+  :found(route) = answer else {
+    expect answer is :no_path and value == arithmetic.no_path()
+    return
+  }
+
+  // Where a lap can gain, the first of the best routes may visit a node twice.
+  first = copy short_walks(graph, arithmetic, question, route.edges.size)
+    .first_where(walk => value_of(graph, arithmetic, walk) == value)
+  expect value != arithmetic.no_path() and route.value == value and route.edges == first
 }
 
 fn expect_no_contradiction<A: Arithmetic>(graph: Graph<Int, A.Value>, arithmetic: A) {

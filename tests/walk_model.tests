@@ -76,6 +76,32 @@ pub fn simple_walks<A: Arithmetic>(
   walks.sorted()
 }
 
+// Returns every walk of up to `most` edges, by their number and then by the earlier-added edge.
+pub fn short_walks<A: Arithmetic>(
+  graph: Graph<Int, A.Value>,
+  arithmetic: A,
+  question: Question,
+  most: Int,
+) -> List<List<Size>> {
+  var walks = List<List<Size>>(), unfinished = Deque<List<Size>>()
+  unfinished.push_back([])
+  while unfinished.pop_front() is some(walk) {
+    nodes = stops(graph, arithmetic, question.from, walk)
+    if question.is_answered_by(nodes) { walks.push(walk) }
+    if walk.size == most or not (walk.is_empty() or question.allows_stop_at(nodes[walk.size])) {
+      continue
+    }
+
+    for place, edge in graph.edges {
+      if edge.from == nodes.last() and edge.label != arithmetic.no_path() {
+        unfinished.push_back(walk + [place])
+      }
+    }
+  }
+
+  walks
+}
+
 fn has_no_repeats(nodes: [Int]) -> Bool { Set.of(nodes).size == nodes.size }
 
 // Checks that the cause is made of real walks, and that it makes the value `endless`.
