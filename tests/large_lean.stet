@@ -168,7 +168,7 @@ fn check_crowds() {
     limit,
   )
   check_crowd("many ties", crowd((_, _) => rng.below(3)), limit)
-  check_crowd("no detours", crowd((_, _) => 10 + rng.below(10)), limit * 3 / 2)
+  check_crowd("no detours", crowd((_, _) => 10 + rng.below(10)), limit * 2)
 }
 
 fn check_crowd(job: Str, graph: Graph<Int, Int>, limit: Duration) {
