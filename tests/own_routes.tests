@@ -1,6 +1,6 @@
 // Routes for arithmetics that the package doesn't know.
 import path_algebra { Arithmetic, Cheapest, Cost, Count, Counted, Graph, best_route, check_laws }
-import path_algebra { Unroutable }
+import path_algebra { Unroutable, best_summary_route, closure }
 import ./samples { Link, Spelling, graph_of, one_word }
 import ./walk_model { Question, expect_best_routes, expect_summary_routes, expect_walk, found }
 import ./walk_model { graph_from, value_of }
@@ -58,6 +58,14 @@ test "an arithmetic that combines its values is refused" {
 
   words = graph_from([("a", "b", one_word(:a)), ("a", "b", one_word(:b))])
   expect best_route(words, Spelling { longest: 2 }, "a", "b") fails :combines_values
+}
+
+test "a count is refused a best route only where there's a path" {
+  graph = graph_from([("a", "b", Count.of(1))])
+  expect best_route(graph, Counted {}, "a", "b") fails :combines_values
+  expect best_route(graph, Counted {}, "b", "a") == :no_path
+  expect best_summary_route(graph, Counted {}, ["a", "b"], "a", "b") fails :combines_values
+  expect best_summary_route(graph, Counted {}, ["a", "b"], "b", "a") == :no_path
 }
 
 // Which kinds of vehicle can get through, one to a bit.
@@ -230,6 +238,14 @@ pub FreeLoopsHelp is Arithmetic {
 test "a loop that only helps by the arithmetic's repeat is refused too" {
   graph = graph_from([("a", "b", 1), ("b", "b", 2), ("b", "c", 1), ("c", "c", 0)]).map(Cost.of)
   expect best_route(graph, FreeLoopsHelp {}, "a", "b") == found([0], Cost.of(1))
+  expect best_route(graph, FreeLoopsHelp {}, "a", "c") fails :loop_helps
+}
+
+test "a free two-way chain has routes, unless the arithmetic's repeat makes its loops help" {
+  graph = graph_from([("a", "b", 0), ("b", "a", 0), ("b", "c", 0), ("c", "b", 0)]).map(Cost.of)
+  expect best_route(graph, Cheapest {}, "a", "c") == found([0, 2], Cost.of(0))
+  expect best_route(graph, Cheapest {}, "c", "a") == found([3, 1], Cost.of(0))
+  expect closure(graph, FreeLoopsHelp {}).get("a", "c") == Cost.unbounded
   expect best_route(graph, FreeLoopsHelp {}, "a", "c") fails :loop_helps
 }
 

@@ -48,6 +48,13 @@ test "an unbounded cost is shown by a loop, or by an edge that's labeled so" {
   expect best_route(graph, Cheapest {}, "a", "f") == :endless(:through_edge([4, 6]))
 }
 
+test "an unbounded edge is shown in preference to a loop" {
+  graph = graph_from([("a", "b", Cost.of(1)), ("b", "b", Cost.of(-1)), ("b", "c", Cost.unbounded)])
+  expect best_route(graph, Cheapest {}, "a", "c") == :endless(:through_edge([0, 2]))
+  expect best_route(graph, Cheapest {}, "a", "b")
+    == :endless(:looping(Loop { way_in: [0], lap: [1], way_out: [] }))
+}
+
 test "a whole walk through an unbounded edge may visit a node twice" {
   graph = graph_from<Cost>([("a", "b", Cost.of(1)), ("b", "b", :unbounded), ("b", "c", :unbounded)])
   expect best_route(graph, Cheapest {}, "a", "c") == :endless(:through_edge([0, 1, 2]))

@@ -1,5 +1,6 @@
-import path_algebra { BadNode, Capacity, Cheapest, Cost, Graph, Loop, Reachable, Widest }
-import path_algebra { best_route, best_summary_route }
+import path_algebra { BadNode, Capacity, Cheapest, Cost, Count, Graph, Loop, Reachable, Widest }
+import path_algebra { best_route, best_summary_route, closure, list_summary_walks, summarize }
+import path_algebra { summarize_lean }
 import ./samples { Link, Node, graph_of }
 import ./walk_model { expect_summary_routes, found, graph_from }
 
@@ -36,6 +37,31 @@ test "a refusal names the node that's at fault" {
   expect best_summary_route(region(), Cheapest {}, ["a", "sun"], "a", "a") fails :unknown("sun")
   expect "{BadNode<Int>.not_on_boundary(7)}" == "7 isn't on the boundary"
   expect "{BadNode<Int>.unknown(7)}" == "7 isn't in the graph"
+}
+
+test "of several nodes that are at fault, an unknown end is named first, and then the boundary's" {
+  costs = graph_from([("a", "x", 1), ("x", "b", 1)]).map(Cost.of)
+  expect best_summary_route(costs, Cheapest {}, ["a", "sun"], "x", "moon") fails :unknown("moon")
+  expect best_summary_route(costs, Cheapest {}, ["a", "sun"], "x", "b") fails :unknown("sun")
+  expect best_summary_route(costs, Cheapest {}, ["a"], "x", "b") fails :not_on_boundary("x")
+
+  counts = costs.map(_ => Count.of(1))
+  expect list_summary_walks(counts, ["a", "sun"], "x", "moon", 1) fails :unknown("moon")
+  expect list_summary_walks(counts, ["a", "sun"], "x", "b", 1) fails :unknown("sun")
+  expect list_summary_walks(counts, ["a"], "x", "b", 1) fails :not_on_boundary("x")
+}
+
+test "an edge that a lean summary leaves out still opens, although its pair is unbounded" {
+  graph = graph_from([("a", "x", 1), ("x", "x", -1), ("x", "b", 1), ("b", "c", 2), ("a", "c", 0)])
+    .map(Cost.of)
+  expect outline(summarize(graph, Cheapest {}, boundary)) == ["ab unbounded", "ac 0", "bc 2"]
+  expect outline(summarize_lean(graph, Cheapest {}, boundary)) == ["ab unbounded", "bc 2"]
+  expect closure(graph, Cheapest {}).get("a", "c") == Cost.unbounded
+  expect best_summary_route(graph, Cheapest {}, boundary, "a", "c") == found([4], Cost.of(0))
+}
+
+fn outline(summary: Graph<Text, Cost>) -> List<Text> {
+  summary.edges.map(edge => "{edge.from}{edge.to} {edge.label}")
 }
 
 type Label = Int where -2 <= it <= 5

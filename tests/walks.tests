@@ -1,6 +1,8 @@
 import big { Nat }
 import path_algebra { Count, Counted, Graph, Listing, Loop, Route, Walks, closure, list_walks }
 import path_algebra { list_summary_walks, summarize }
+import sim
+import tasks
 import ./samples { Link, Node, graph_of, node_count }
 import ./walk_model { Question, expect_cause, graph_from, label_between, simple_walks, value_of }
 
@@ -44,6 +46,21 @@ test "an edge that's labeled infinite is shown by a walk through it" {
   graph =
     graph_from([("a", "c", Count.of(1)), ("a", "b", Count.infinite()), ("b", "c", Count.of(1))])
   expect list_walks(graph, "a", "c", 5) == :endless(:through_edge([1, 2]))
+}
+
+test "an infinite edge is shown in preference to a loop" {
+  graph =
+    graph_from([("a", "b", Count.of(1)), ("b", "b", Count.of(1)), ("b", "c", Count.infinite())])
+  expect list_walks(graph, "a", "c", 5) == :endless(:through_edge([0, 2]))
+  expect list_walks(graph, "a", "b", 5)
+    == :endless(:looping(Loop { way_in: [0], lap: [1], way_out: [] }))
+}
+
+test "a negative limit panics" {
+  graph = graph_from([("a", "b", Count.of(1))])
+  limit = each(-1, Int.min_value())
+  sim.allow_panics(1)
+  expect tasks.isolated(() => list_walks(graph, "a", "b", limit)) fails tasks.StopReport { .. }
 }
 
 test "a node that isn't in the graph is named" {
