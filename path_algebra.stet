@@ -5,7 +5,7 @@
 pub module
 
 import big { Nat }
-import ./node_set { NodeSet }
+import ./lean/node_set { NodeSet }
 import ./routes/corridor { Corridor, Link, rank_nodes, trace_back }
 import ./theory/causes { amount_of, edge_is_endless, edge_saves, finite_amount_is_cost, is_counted }
 import ./theory/causes { loop_is_endless, loop_saves }
@@ -20,7 +20,10 @@ import ./theory/swap { with_detour }
 import ./theory/values { Arc, any_order, direct, has_no_repeats, is_reordering, total, via }
 import ./theory/values { removal_keeps_totals }
 
-part graph, elimination, closure, network, regions, summary, lean, lineup, laws
+part graph, laws
+part closure, closure/elimination
+part summary, summary/network, summary/regions
+part lean, lean/lineup
 part routes, routes/best_values, routes/repeats, routes/ties, routes/checks
 part arithmetics/cheapest, arithmetics/widest, arithmetics/likeliest
 part arithmetics/counted, arithmetics/reachable

@@ -1,4 +1,4 @@
-// Why elimination.stet's batches and pivots work out `via`.
+// Why closure/elimination.stet's batches and pivots work out `via`.
 
 part of path_algebra
 
