@@ -3,14 +3,14 @@ import path_algebra { Arithmetic }
 
 pub data Itinerary {}
 
-pub type Trip = impossible | possible(Route)
+pub type Trip = impossible | possible(Plan)
 
-data Route { toll: Int, roads: List<Text> }
+data Plan { toll: Int, roads: List<Text> }
 
 pub fn Trip.along(road: Str, toll: Int) -> Trip {
   require toll >= 0  // `repeat` counts on this.
 
-  :possible(Route { toll, roads: [road] })
+  :possible(Plan { toll, roads: [road] })
 }
 
 pub Trip is Shown {
@@ -22,7 +22,7 @@ pub Trip is Shown {
 
 // Ties have to be broken by the routes themselves. If the first one always won, then `choose`
 // wouldn't commute, and the answer would depend on the order of elimination.
-fn Route.is_better_than(self, other: Route) -> Bool {
+fn Plan.is_better_than(self, other: Plan) -> Bool {
   (@toll, @roads.size, @roads) < (other.toll, other.roads.size, other.roads)
 }
 
@@ -30,11 +30,11 @@ pub Itinerary is Arithmetic {
   Value = Trip
 
   fn no_path(self) -> Trip { :impossible }
-  fn empty_path(self) -> Trip { :possible(Route { toll: 0, roads: [] }) }
+  fn empty_path(self) -> Trip { :possible(Plan { toll: 0, roads: [] }) }
 
   fn extend(self, first: Trip, second: Trip) -> Trip {
     (:possible(a), :possible(b)) = (first, second) else return :impossible
-    :possible(Route { toll: a.toll + b.toll, roads: a.roads + b.roads })
+    :possible(Plan { toll: a.toll + b.toll, roads: a.roads + b.roads })
   }
 
   fn choose(self, one: Trip, other: Trip) -> Trip {

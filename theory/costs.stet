@@ -2,7 +2,7 @@
 // loop.
 import ./first_edge { is_graph, rest_from, splits_by_first_edge, starting_with }
 import ./kinds { Amount, is_below }
-import ./routes { Route, is_route, routes_join }
+import ./routes { EdgeWalk, is_route, routes_join }
 import ./semiring { Semiring }
 import ./values { Arc, direct, total, via }
 
@@ -26,17 +26,17 @@ spec fn finite_part(amount: Amount) -> Int {
 }
 
 pub spec fn has_trip<Node: Equal>(arcs: [Arc<Node>], from: Node, to: Node) -> Bool {
-  any route: Route<Node> { is_trip(arcs, route.steps, from, to) }
+  any route: EdgeWalk<Node> { is_trip(arcs, route.steps, from, to) }
 }
 
 spec fn has_trip_costing<Node: Equal>(cost: Int, arcs: [Arc<Node>], from: Node, to: Node) -> Bool {
-  any route: Route<Node> {
+  any route: EdgeWalk<Node> {
     is_trip(arcs, route.steps, from, to) and cost_of(route.steps) == cost
   }
 }
 
 pub spec fn is_least_cost<Node: Equal>(cost: Int, arcs: [Arc<Node>], from: Node, to: Node) -> Bool {
-  has_trip_costing(cost, arcs, from, to) and every route: Route<Node> {
+  has_trip_costing(cost, arcs, from, to) and every route: EdgeWalk<Node> {
     if is_trip(arcs, route.steps, from, to) { cost <= cost_of(route.steps) }
   }
 }
@@ -83,7 +83,7 @@ pub proof fn costs_follow_routes<Node: Equal>(
 
   if from == to { is_an_example(arcs, [], from, to) }
   cost_is_explained(s, arcs, nodes, from, to)
-  prove every route: Route<Node> {
+  prove every route: EdgeWalk<Node> {
     if is_trip(arcs, route.steps, from, to) { is_at_most(cost, :exactly(cost_of(route.steps))) }
   } by {
     trip_is_no_cheaper(s, arcs, nodes, route.steps, from, to, to)
@@ -208,7 +208,7 @@ proof fn laps_are_explained<Node: Equal>(s: Semiring, arcs: [Arc<Node>], lap: Am
   is_an_example(arcs, [], node, node)
 
   // This is where a negative loop makes a cost unbounded.
-  prove every route: Route<Node> {
+  prove every route: EdgeWalk<Node> {
     if is_trip(arcs, route.steps, node, node) and cost_of(route.steps) < 0 {
       has_endless_saving(arcs, node, node)
     }
@@ -255,8 +255,8 @@ proof fn trips_join<Node: Equal>(
     has_trip_costing(first_cost + second_cost, arcs, from, to)
   }
 
-  prove every first: Route<Node> {
-    every second: Route<Node> {
+  prove every first: EdgeWalk<Node> {
+    every second: EdgeWalk<Node> {
       if is_trip(arcs, first.steps, from, node) and is_trip(arcs, second.steps, node, to) {
         has_trip(arcs, from, to)
           and has_trip_costing(cost_of(first.steps) + cost_of(second.steps), arcs, from, to)
@@ -345,7 +345,7 @@ proof fn saving_is_noticed<Node: Equal>(
 
   claim total(s, arcs, nodes, from, to) is :minus_infinity
 
-  prove every route: Route<Node> {
+  prove every route: EdgeWalk<Node> {
     if is_trip(arcs, route.steps, stretch.end, to) {
       total(s, arcs, nodes, stretch.end, to) is not :infinity
     }
@@ -356,7 +356,7 @@ proof fn saving_is_noticed<Node: Equal>(
   trip_is_no_cheaper(s, arcs, nodes, stretch.steps, stretch.start, stretch.end, to)
   if stretch.steps.size == 1 { edge_is_no_cheaper(s, arcs, nodes, stretch.steps[0], to) }
   prove total(s, arcs, nodes, stretch.start, to) is :minus_infinity
-  prove every route: Route<Node> {
+  prove every route: EdgeWalk<Node> {
     if is_trip(arcs, route.steps, from, stretch.start) {
       total(s, arcs, nodes, from, to) is :minus_infinity
     }

@@ -1,7 +1,7 @@
 // Walks, as the edges that they take. The nodes alone don't say which of two parallel edges it was.
 import ./values { Arc }
 
-pub spec data Route<Node> { steps: List<Arc<Node>> }
+pub spec data EdgeWalk<Node> { steps: List<Arc<Node>> }
 
 // A route with no steps stays where it is.
 pub spec fn is_route<Node: Equal>(

@@ -1,7 +1,7 @@
 // A capacity is at least some load exactly when a walk can carry that load on every edge.
 import ./first_edge { is_graph, rest_from, splits_by_first_edge, starting_with }
 import ./kinds { Amount, is_below }
-import ./routes { Route, is_route, routes_join }
+import ./routes { EdgeWalk, is_route, routes_join }
 import ./semiring { Semiring }
 import ./values { Arc, direct, total, via }
 
@@ -23,7 +23,7 @@ pub spec fn has_route_for<Node: Equal>(
   from: Node,
   to: Node,
 ) -> Bool {
-  any route: Route<Node> { is_route_for(load, arcs, route.steps, from, to) }
+  any route: EdgeWalk<Node> { is_route_for(load, arcs, route.steps, from, to) }
 }
 
 // `minus_infinity` is the capacity of no path, so it isn't a load.
@@ -42,7 +42,7 @@ pub proof fn widths_follow_routes<Node: Equal>(
   // Staying put carries any load.
   if from == to { is_an_example(load, arcs, [], from, to) }
   width_has_a_route(s, arcs, nodes, load, from, to)
-  prove every route: Route<Node> {
+  prove every route: EdgeWalk<Node> {
     if is_route_for(load, arcs, route.steps, from, to) {
       carries(total(s, arcs, nodes, from, to), load)
     }
@@ -126,8 +126,8 @@ proof fn loads_go_on<Node: Equal>(
     has_route_for(load, arcs, from, to)
   }
 
-  prove every first: Route<Node> {
-    every second: Route<Node> {
+  prove every first: EdgeWalk<Node> {
+    every second: EdgeWalk<Node> {
       if is_route_for(load, arcs, first.steps, from, node)
           and is_route_for(load, arcs, second.steps, node, to) {
         has_route_for(load, arcs, from, to)
