@@ -101,6 +101,21 @@ pub fn Graph.map<Node: Key + Copy + Owned, Label: Copy + Owned, Other: Copy + Ow
   Graph { numbering: @numbering, edges }
 }
 
+// Returns a link for each edge, but for those that are as good as no edge.
+fn open_links<Node: Key + Copy + Owned, A: Arithmetic>(
+  graph: Graph<Node, A.Value>,
+  arithmetic: A,
+) -> List<Link> {
+  numbers = graph.numbering.numbers
+  var links = List<Link>()
+  for place, edge in graph.edges {
+    if edge.label == arithmetic.no_path() { continue }
+    links.push(Link { place, from: numbers[edge.from], to: numbers[edge.to] })
+  }
+
+  links
+}
+
 // For claims: a node goes last, unless it's been mentioned before.
 spec fn with_node<Node: Equal>(nodes: [Node], node: Node) -> [Node] {
   if nodes.has(node) { nodes } else { nodes + [node] }

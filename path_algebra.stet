@@ -5,8 +5,9 @@
 pub module
 
 import big { Nat }
+import ./graph/links { Link, rank_nodes }
 import ./lean/node_set { NodeSet }
-import ./routes/corridor { Corridor, Link, rank_nodes, trace_back }
+import ./routes/corridor { Corridor, trace_back }
 import ./theory/causes { amount_of, edge_is_endless, edge_saves, finite_amount_is_cost, is_counted }
 import ./theory/causes { loop_is_endless, loop_saves }
 import ./theory/costs { has_endless_saving, is_trip }

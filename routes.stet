@@ -194,21 +194,6 @@ fn Graph.number_of(self, node: Node) -> Size fails BadNode<Node> {
   @numbering.numbers.get(node) else fail :unknown(node)
 }
 
-// Leaves out each edge that's as good as no edge.
-fn open_links<Node: Key + Copy + Owned, A: Arithmetic>(
-  graph: Graph<Node, A.Value>,
-  arithmetic: A,
-) -> List<Link> {
-  numbers = graph.numbering.numbers
-  var links = List<Link>()
-  for place, edge in graph.edges {
-    if edge.label == arithmetic.no_path() { continue }
-    links.push(Link { place, from: numbers[edge.from], to: numbers[edge.to] })
-  }
-
-  links
-}
-
 fn checked_route<Node: Key + Copy + Owned, A: Arithmetic>(
   graph: Graph<Node, A.Value>,
   arithmetic: A,
