@@ -25,7 +25,8 @@ part graph, laws
 part closure, closure/elimination
 part summary, summary/network, summary/regions
 part lean, lean/lineup
-part routes, routes/best_values, routes/repeats, routes/ties, routes/checks
+part routes, routes/ends, routes/walks, routes/causes, routes/checks
+part routes/best, routes/best_values, routes/repeats, routes/ties
 part arithmetics/cheapest, arithmetics/widest, arithmetics/likeliest
 part arithmetics/counted, arithmetics/reachable
 part proofs/causes, proofs/elimination, proofs/lean, proofs/regions, proofs/summary

@@ -1,0 +1,79 @@
+// The best route along a corridor, or the cause of its endless value.
+
+part of path_algebra
+
+fn checked_route<Node: Key + Copy + Owned, A: Arithmetic>(
+  graph: Graph<Node, A.Value>,
+  arithmetic: A,
+  corridor: Corridor,
+  from: Node,
+  to: Node,
+) -> BestRoute<A.Value> fails Unroutable {
+  claim if succeeds { is_true_route(graph, arithmetic, result, from, to) }
+
+  // This refuses `Counted` even where the graph gives it nothing to choose between.
+  _ = is_better(arithmetic, arithmetic.empty_path(), arithmetic.empty_path())
+
+  // A value can be as long as its walk. A search would keep one for each node, and even working
+  // one out a second time to check it could double the time.
+  labels = graph.edges.map(edge => edge.label)
+  if unrivaled_walk(corridor, labels, arithmetic) is some(edges) {
+    if not is_open_walk(graph, arithmetic, edges, from, to) { panic("the route is wrong") }
+    value = value_in(graph, arithmetic, edges)
+    return if value == arithmetic.no_path() { :no_path } else { :found(Route { edges, value }) }
+  }
+
+  answer = best_along(corridor, labels, arithmetic)
+  if not is_true_route(graph, arithmetic, answer, from, to) { panic("the route is wrong") }
+  answer
+}
+
+// Returns the only way from the start to the end, if nothing can be gained by leaving it, and no
+// label on it needs explaining.
+fn unrivaled_walk<A: Arithmetic>(
+  corridor: Corridor,
+  labels: [A.Value],
+  arithmetic: A,
+) -> List<Size>? fails Unroutable {
+  places = try corridor.only_way()
+  endless = arithmetic.endless_value()
+  for link in corridor.links {
+    if endless is some(value) and labels[link.place] == value { return none }
+    helps = is_better(arithmetic, labels[link.place], arithmetic.empty_path())
+    if corridor.is_on_loop(link) and (helps or do_idle_loops_help(arithmetic)) { return none }
+  }
+
+  places
+}
+
+fn best_along<A: Arithmetic>(
+  corridor: Corridor,
+  labels: [A.Value],
+  arithmetic: A,
+) -> BestRoute<A.Value> fails Unroutable {
+  if arithmetic.endless_value() is some(endless)
+      and corridor.links.first_where(link => labels[link.place] == endless) is some(link) {
+    return :endless(Cause.through(corridor, link))
+  }
+
+  match best_values(corridor, labels, arithmetic) {
+    :helping_loop(lap) => {
+      if arithmetic.endless_value() is none { fail :loop_helps }
+      :endless(Cause.around(corridor, lap.node, lap.places))
+    }
+    :best(values) => {
+      value = values[corridor.end]
+      if is_overrated(corridor, labels, arithmetic, value) { fail :loop_helps }
+
+      // Open edges can extend to no path, as they do in an arithmetic that has a budget.
+      if value == arithmetic.no_path() { return :no_path }
+      :found(Route { edges: first_best_walk(corridor, labels, arithmetic, values), value })
+    }
+  }
+}
+
+fn value_along<A: Arithmetic>(places: [Size], labels: [A.Value], arithmetic: A) -> A.Value {
+  var value = arithmetic.empty_path()
+  for place in places { value = arithmetic.extend(value, labels[place]) }
+  value
+}
