@@ -26,7 +26,7 @@ part closure, closure/elimination
 part summary, summary/network, summary/regions
 part lean, lean/lineup
 part routes, routes/ends, routes/walks, routes/causes, routes/checks
-part routes/best, routes/best_values, routes/repeats, routes/ties
+part routes/best, routes/best_values, routes/comparing, routes/loops, routes/ties
 part arithmetics/cheapest, arithmetics/widest, arithmetics/likeliest
 part arithmetics/counted, arithmetics/reachable
 part proofs/causes, proofs/elimination, proofs/lean, proofs/regions, proofs/summary
@@ -61,7 +61,9 @@ pub trait Arithmetic {
   // The value that a loop which helps leads to, if `best_route` is to explain it and not refuse.
   internal endless_value(self) -> Self.Value? uses nothing { none }
 
-  // Whether a walk that's behind at some node can't draw level, unless it's by rounding.
+  // Whether the better of two walks to a node stays better when both go on along the same edges,
+  // apart from rounding. That's true of costs. It isn't of capacities, as one narrow edge can make
+  // both walks equal. Where it's true, a route's ties and loops take less work to settle.
   internal keeps_every_lead(self) -> Bool uses nothing { false }
 
   // Whether values can grow so large that it pays `closure` to work out an order of elimination.

@@ -39,8 +39,8 @@ fn unrivaled_walk<A: Arithmetic>(
   endless = arithmetic.endless_value()
   for link in corridor.links {
     if endless is some(value) and labels[link.place] == value { return none }
-    helps = is_better(arithmetic, labels[link.place], arithmetic.empty_path())
-    if corridor.is_on_loop(link) and (helps or do_idle_loops_help(arithmetic)) { return none }
+    if may_make_loop_help(corridor, link, labels, arithmetic) { return none }
+    if corridor.is_on_loop(link) and do_idle_loops_help(arithmetic) { return none }
   }
 
   places

@@ -34,8 +34,9 @@ fn best_values<A: Arithmetic>(
   size = corridor.exits.size
   var rank_helps = List.filled(size, false)
   for link in corridor.links {
-    helps = is_better(arithmetic, labels[link.place], arithmetic.empty_path())
-    if helps and corridor.is_on_loop(link) { rank_helps[corridor.ranks[link.from]] = true }
+    if may_make_loop_help(corridor, link, labels, arithmetic) {
+      rank_helps[corridor.ranks[link.from]] = true
+    }
   }
 
   var search = Search<A.Value> {
@@ -65,14 +66,7 @@ fn best_values<A: Arithmetic>(
       below = search.subtree(corridor, link.to)
       if below.has(link.from) {
         places = trace_back(search.came_by, link.to, link.from) + [link.place]
-
-        // Rounding can improve a value around a loop that's no better than staying put.
-        lap = value_along(
-          if corridor.is_backward { places.reversed() } else { places },
-          labels,
-          arithmetic,
-        )
-        if not is_better(arithmetic, lap, arithmetic.empty_path()) { continue }
+        if not does_lap_help(corridor, places, labels, arithmetic) { continue }
         return :helping_loop(Lap { node: link.to, places })
       }
 
@@ -139,12 +133,4 @@ fn goes_first<A: Arithmetic>(arithmetic: A, a: Turn<A.Value>, b: Turn<A.Value>) 
   }
 
   (a.due, a.number) < (b.due, b.number)
-}
-
-// Every comparison goes through here, so none can miss an arithmetic that combines its values.
-fn is_better<A: Arithmetic>(arithmetic: A, one: A.Value, other: A.Value) -> Bool fails Unroutable {
-  chosen = arithmetic.choose(other, one)
-  if chosen == other { return false }
-  if chosen != one { fail :combines_values }
-  true
 }

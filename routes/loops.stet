@@ -1,7 +1,44 @@
-// Loops that only help by the arithmetic's `repeat`. A search can't see those, since going around
-// one changes nothing. Only elimination can tell what they're worth.
+// Whether a loop between the pair helps. A best route asks that in up to three stages:
+//
+// 1. Before the search, `may_make_loop_help` looks at each link. If it finds none, and idle loops
+//    don't help either, then no loop does. That lets `unrivaled_walk` skip the search on a chain,
+//    and lets `best_values` take the best node first.
+// 2. During the search, `best_values` may find that going around a loop once improves a node's
+//    value. It stops there, if `does_lap_help` agrees.
+// 3. After a search that met no such loop, `is_overrated` asks whether `repeat` makes more of one.
+//    A search can't see that, since one lap changes nothing, so this may take elimination.
+//
+// `best_along` gives a loop from stage 2 as the cause, if the arithmetic has an `endless_value`.
+// Otherwise it refuses the route, as it always does for stage 3.
 
 part of path_algebra
+
+// Whether a link is on a loop, and is better than staying put. The comparison comes first, so that
+// a label which combines with staying put is refused wherever it is in the corridor.
+fn may_make_loop_help<A: Arithmetic>(
+  corridor: Corridor,
+  link: Link,
+  labels: [A.Value],
+  arithmetic: A,
+) -> Bool fails Unroutable {
+  is_better(arithmetic, labels[link.place], arithmetic.empty_path()) and corridor.is_on_loop(link)
+}
+
+// Whether going around these places once is better than staying put. Rounding can improve a node's
+// value around a loop that isn't.
+fn does_lap_help<A: Arithmetic>(
+  corridor: Corridor,
+  places: [Size],
+  labels: [A.Value],
+  arithmetic: A,
+) -> Bool fails Unroutable {
+  lap = value_along(
+    if corridor.is_backward { places.reversed() } else { places },
+    labels,
+    arithmetic,
+  )
+  is_better(arithmetic, lap, arithmetic.empty_path())
+}
 
 // Whether `repeat` gives the pair a better value than `best`, which is that of its best walk.
 fn is_overrated<A: Arithmetic>(
@@ -66,11 +103,6 @@ fn may_gain_all_round<A: Arithmetic>(corridor: Corridor, labels: [A.Value], arit
   gaining.any(link => ranks[link.from] == ranks[link.to])
 }
 
-// Whether having this alternative is in any way better than just staying put.
-fn is_gain<A: Arithmetic>(arithmetic: A, value: A.Value) -> Bool {
-  arithmetic.choose(arithmetic.empty_path(), value) != arithmetic.empty_path()
-}
-
 fn value_by_elimination<A: Arithmetic>(
   corridor: Corridor,
   labels: [A.Value],
@@ -78,9 +110,11 @@ fn value_by_elimination<A: Arithmetic>(
 ) -> A.Value {
   var graph = Graph<Int, A.Value>.new()
   for link in corridor.links { graph.add_edge(link.from, link.to, labels[link.place]) }
-  ends = Set<Int>.of([corridor.start, corridor.end])
-  summary = remove_densely(remove_sparsely(graph, ends, arithmetic), ends, arithmetic)
-  closure(summary, arithmetic).get(corridor.start, corridor.end) else panic("a link has each end")
+  summary = summarize(graph, arithmetic, [corridor.start, corridor.end]) catch UnknownNode(_) {
+    panic("a link has each end")
+  }
+
+  closure(summary, arithmetic).get(corridor.start, corridor.end) else panic("it has both ends")
 }
 
 // The same arithmetic, but it gets nothing from any loop.
