@@ -88,6 +88,21 @@ test "a wrong value, or a cause that isn't one, is caught" {
   }
 }
 
+test "a proposal is only confirmed if it's true, whether or not a search gave it a value" {
+  route: BestRoute<Cost> = :found(Route { edges: [0, 1], value: Cost.of(2) })
+  expect confirmed(triangle(), Cheapest {}, :walk([0, 1], each(none, Cost.of(2))), 0, 2) == route
+  wrong: List<Proposal<Cost>> = [
+    :walk([0, 1], Cost.of(1)),
+    :walk([0], Cost.of(1)),
+    :walk([0], none),
+    :endless(:through_edge([0, 1])),
+  ]
+
+  for proposal in wrong {
+    expect confirmed(triangle(), Cheapest {}, proposal, 0, 2) is none
+  }
+}
+
 test "a walk that stays put or meets the boundary is caught" {
   expect stay_inside(triangle(), [0, 2], [[0, 1]])
   expect not stay_inside(triangle(), [0, 2], [[0, 1], [0, 4, 0, 1]])

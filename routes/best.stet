@@ -2,6 +2,10 @@
 
 part of path_algebra
 
+// An answer that has yet to be checked. A walk comes with the value that the search gave it, if
+// there was a search.
+type Proposal<Value> = no_path | walk(List<Size>, Value?) | endless(Cause)
+
 fn checked_route<Node: Key + Copy + Owned, A: Arithmetic>(
   graph: Graph<Node, A.Value>,
   arithmetic: A,
@@ -11,21 +15,39 @@ fn checked_route<Node: Key + Copy + Owned, A: Arithmetic>(
 ) -> BestRoute<A.Value> fails Unroutable {
   claim if succeeds { is_true_route(graph, arithmetic, result, from, to) }
 
-  // This refuses `Counted` even where the graph gives it nothing to choose between.
-  _ = is_better(arithmetic, arithmetic.empty_path(), arithmetic.empty_path())
+  proposal = best_along(corridor, graph.edges.map(edge => edge.label), arithmetic)
+  confirmed(graph, arithmetic, proposal, from, to) else panic("the route is wrong")
+}
 
-  // A value can be as long as its walk. A search would keep one for each node, and even working
-  // one out a second time to check it could double the time.
-  labels = graph.edges.map(edge => edge.label)
-  if unrivaled_walk(corridor, labels, arithmetic) is some(edges) {
-    if not is_open_walk(graph, arithmetic, edges, from, to) { panic("the route is wrong") }
-    value = value_in(graph, arithmetic, edges)
-    return if value == arithmetic.no_path() { :no_path } else { :found(Route { edges, value }) }
+fn best_along<A: Arithmetic>(
+  corridor: Corridor,
+  labels: [A.Value],
+  arithmetic: A,
+) -> Proposal<A.Value> fails Unroutable {
+  if adds_up_ties(arithmetic) { fail :combines_values }
+
+  // A value can be as long as its walk, and a search would keep one for each node.
+  if unrivaled_walk(corridor, labels, arithmetic) is some(places) { return :walk(places, none) }
+
+  if arithmetic.endless_value() is some(endless)
+      and corridor.links.first_where(link => labels[link.place] == endless) is some(link) {
+    return :endless(Cause.through(corridor, link))
   }
 
-  answer = best_along(corridor, labels, arithmetic)
-  if not is_true_route(graph, arithmetic, answer, from, to) { panic("the route is wrong") }
-  answer
+  match best_values(corridor, labels, arithmetic) {
+    :helping_loop(lap) => {
+      if arithmetic.endless_value() is none { fail :loop_helps }
+      :endless(Cause.around(corridor, lap.node, lap.places))
+    }
+    :best(values) => {
+      value = values[corridor.end]
+      if is_overrated(corridor, labels, arithmetic, value) { fail :loop_helps }
+
+      // Open edges can extend to no path, as they do in an arithmetic that has a budget.
+      if value == arithmetic.no_path() { return :no_path }
+      :walk(first_best_walk(corridor, labels, arithmetic, values), some(value))
+    }
+  }
 }
 
 // Returns the only way from the start to the end, if nothing can be gained by leaving it, and no
@@ -44,32 +66,6 @@ fn unrivaled_walk<A: Arithmetic>(
   }
 
   places
-}
-
-fn best_along<A: Arithmetic>(
-  corridor: Corridor,
-  labels: [A.Value],
-  arithmetic: A,
-) -> BestRoute<A.Value> fails Unroutable {
-  if arithmetic.endless_value() is some(endless)
-      and corridor.links.first_where(link => labels[link.place] == endless) is some(link) {
-    return :endless(Cause.through(corridor, link))
-  }
-
-  match best_values(corridor, labels, arithmetic) {
-    :helping_loop(lap) => {
-      if arithmetic.endless_value() is none { fail :loop_helps }
-      :endless(Cause.around(corridor, lap.node, lap.places))
-    }
-    :best(values) => {
-      value = values[corridor.end]
-      if is_overrated(corridor, labels, arithmetic, value) { fail :loop_helps }
-
-      // Open edges can extend to no path, as they do in an arithmetic that has a budget.
-      if value == arithmetic.no_path() { return :no_path }
-      :found(Route { edges: first_best_walk(corridor, labels, arithmetic, values), value })
-    }
-  }
 }
 
 fn value_along<A: Arithmetic>(places: [Size], labels: [A.Value], arithmetic: A) -> A.Value {

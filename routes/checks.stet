@@ -3,6 +3,33 @@
 
 part of path_algebra
 
+// Returns the answer that a proposal stands for, or none if it's wrong. A walk's value is worked
+// out just once here, since that can take as long as all the rest of the call.
+fn confirmed<Node: Key + Copy + Owned, A: Arithmetic>(
+  graph: Graph<Node, A.Value>,
+  arithmetic: A,
+  take proposal: Proposal<A.Value>,
+  from: Node,
+  to: Node,
+) -> BestRoute<A.Value>? {
+  claim if result is some(answer) { is_true_route(graph, arithmetic, answer, from, to) }
+
+  match take proposal {
+    :no_path => some(:no_path)
+    :endless(cause) => {
+      answer: BestRoute<A.Value> = :endless(cause)
+      if is_true_route(graph, arithmetic, answer, from, to) { answer } else { none }
+    }
+    :walk(edges, expected) => {
+      if not is_open_walk(graph, arithmetic, edges, from, to) { return none }
+      value = value_in(graph, arithmetic, edges)
+      if expected is some(searched) and searched != value { return none }
+      if value == arithmetic.no_path() { return some(:no_path) }
+      some(:found(Route { edges, value: expected else value }))
+    }
+  }
+}
+
 // Whether these edges are in the graph, are open, and lead from one node to the other.
 internal fn is_open_walk<Node: Key + Copy + Owned, A: Arithmetic>(
   graph: Graph<Node, A.Value>,

@@ -18,3 +18,9 @@ fn is_better<A: Arithmetic>(arithmetic: A, one: A.Value, other: A.Value) -> Bool
 fn is_gain<A: Arithmetic>(arithmetic: A, value: A.Value) -> Bool {
   arithmetic.choose(arithmetic.empty_path(), value) != arithmetic.empty_path()
 }
+
+// Whether two equal values combine into another, as counts do. That rules out a best route even
+// where the graph gives the arithmetic nothing to choose between.
+fn adds_up_ties<A: Arithmetic>(arithmetic: A) -> Bool {
+  arithmetic.choose(arithmetic.empty_path(), arithmetic.empty_path()) != arithmetic.empty_path()
+}
