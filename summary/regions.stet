@@ -6,100 +6,6 @@ part of path_algebra
 // The `interior` nodes are to be bypassed together, and the `rim` has their other neighbors.
 type Region { interior: List<Size>, rim: List<Size> }
 
-// With fewer nodes to bypass, filling a region's table and reading it back doesn't pay.
-const least_interior = 32
-
-// A search that's in vain says how many edges it read.
-type Gathered = members(Numbering<Size>) | in_vain(Int)
-
-// A pending member, and the far end of each of its edges that leads to no member.
-data Prospect { strangers: List<Size> }
-
-// Gathers members around `seed`, until over three quarters of the pending ones have no neighbor
-// outside. A piece of a strip or a grid seldom gets so far, and is best left sparse.
-fn gather_members<Value: Copy + Owned>(
-  seed: Size,
-  network: Network<Value>,
-  is_pending: [Bool],
-  most_members: Int,
-) -> Gathered {
-  var members = Numbering<Size>.new(), prospects = List<Prospect>()
-  var listed = 0, enclosed = 0, reads = 0
-  members.add(seed)
-  while members.nodes.size <= most_members {
-    for node in members.nodes[listed..] {
-      if is_pending[node] and network.degree(node) <= 2 * most_members {
-        strangers = network.sources[node].keys() + network.leaving[node].keys()
-        prospects.push(Prospect { strangers })
-      }
-    }
-
-    listed = members.nodes.size
-    for edit prospect in prospects {
-      reads += prospect.strangers.size
-      prospect.strangers.retain(node => not members.numbers.has(node))
-      if prospect.strangers.is_empty() { enclosed += 1 }
-    }
-
-    prospects.retain(prospect => not prospect.strangers.is_empty())
-    if enclosed >= least_interior + 3 * prospects.size { return :members(members) }
-
-    // A member with many strangers may be the way into another region, so it waits for the rest.
-    fewest = prospects.map(prospect => prospect.strangers.size).min() else break
-    for prospect in prospects {
-      if prospect.strangers.size > max(fewest, listed / 16) { continue }
-      for stranger in prospect.strangers { members.add(stranger) }
-    }
-  }
-
-  :in_vain(reads)
-}
-
-fn Network.degree(self, node: Size) -> Int { @sources[node].size + @leaving[node].size }
-
-// The interior is the pending members whose neighbors are all members.
-fn Region.among<Value: Copy + Owned>(
-  members: Numbering<Size>,
-  network: Network<Value>,
-  is_pending: [Bool],
-) -> Region {
-  require every node in members.nodes { node < network.leaving.size and node < is_pending.size }
-
-  claim is_region_of(result, network)
-  claim every node in result.interior { node < is_pending.size and is_pending[node] }
-
-  interior = members.nodes.filter(node => is_pending[node] and network.is_among(node, members))
-  inside = Set.of(interior)
-  rim = members.nodes.filter(node => not inside.has(node) and network.touches(node, interior))
-  prove every node in interior {
-    every other: Size {
-      if network.are_joined(node, other) and not interior.has(other) {
-        network.are_joined(other, node) and members.nodes.has(other) and rim.has(other)
-      }
-    }
-  }
-
-  Region { interior, rim }
-}
-
-// Whether all of a node's neighbors are members.
-fn Network.is_among(self, node: Size, members: Numbering<Size>) -> Bool {
-  claim if result {
-    every other: Size {
-      if @are_joined(node, other) { members.numbers.has(other) }
-    }
-  }
-
-  @sources[node].all(from => members.numbers.has(from))
-    and @leaving[node].all((to, _) => members.numbers.has(to))
-}
-
-fn Network.touches(self, node: Size, others: [Size]) -> Bool {
-  claim result == any other in others { @are_joined(node, other) }
-
-  others.any(other => @leaving[node].has(other) or @leaving[other].has(node))
-}
-
 // Replaces the edges of a region's interior with ones that go around it.
 fn bypass_region<A: Arithmetic>(edit network: Network<A.Value>, region: Region, arithmetic: A) {
   proved require is_region_of(region, network)
