@@ -66,53 +66,92 @@ fn RegionSearch.near<Value: Copy + Owned>(
   }
 }
 
-// With fewer nodes to bypass, filling a region's table and reading it back doesn't pay.
-const least_interior = 32
-
 // A search that's in vain says how many edges it read.
 type Gathered = members(Numbering<Size>) | in_vain(Int)
 
-// A pending member, and the far end of each of its edges that leads to no member.
-data Prospect { strangers: List<Size> }
+// The members so far. A member's strangers are the far ends of its edges that lead to no member.
+// A pending member is open while it has any, and is then enclosed.
+type Gathering {
+  members: Numbering<Size>,
+  listed: Size = 0,                  // How many of the members have been looked at.
+  strangers: List<List<Size>> = [],  // Those of each open member.
+  enclosed: Int = 0,
+  reads: Int = 0,
+}
 
-// Gathers members around `seed`, until over three quarters of the pending ones have no neighbor
-// outside. A piece of a strip or a grid seldom gets so far, and is best left sparse.
+// With fewer nodes to bypass, filling a region's table and reading it back doesn't pay.
+const least_interior = 32
+
+// A region needs this many more enclosed members for each open one. A piece of a strip or a grid
+// seldom gets so far, and is best left sparse.
+const enclosed_per_open = 3
+
+// A node has at most an edge to each neighbor, and one back.
+const edges_per_neighbor = 2
+
+// A member's strangers are few if there are this many members for each of them. Letting in all such
+// at once saves rounds, each of which reads every list again.
+const members_per_stranger = 16
+
+// Gathers members around `seed` in rounds, until enough of them are enclosed.
 fn gather_members<Value: Copy + Owned>(
   seed: Size,
   network: Network<Value>,
   is_pending: [Bool],
   most_members: Int,
 ) -> Gathered {
-  var members = Numbering<Size>.new(), prospects = List<Prospect>()
-  var listed = 0, enclosed = 0, reads = 0
-  members.add(seed)
-  while members.nodes.size <= most_members {
-    for node in members.nodes[listed..] {
-      if is_pending[node] and network.degree(node) <= 2 * most_members {
-        strangers = network.sources[node].keys() + network.leaving[node].keys()
-        prospects.push(Prospect { strangers })
-      }
-    }
+  var gathering = Gathering { members: Numbering.new() }
+  gathering.members.add(seed)
+  while gathering.members.nodes.size <= most_members {
+    gathering.list_new_members(network, is_pending, most_members)
+    gathering.update_strangers()
+    if gathering.is_region() { return :members(gathering.members) }
+    if gathering.strangers.is_empty() { break }
+    gathering.admit_strangers()
+  }
 
-    listed = members.nodes.size
-    for edit prospect in prospects {
-      reads += prospect.strangers.size
-      prospect.strangers.retain(node => not members.numbers.has(node))
-      if prospect.strangers.is_empty() { enclosed += 1 }
-    }
+  :in_vain(gathering.reads)
+}
 
-    prospects.retain(prospect => not prospect.strangers.is_empty())
-    if enclosed >= least_interior + 3 * prospects.size { return :members(members) }
-
-    // A member with many strangers may be the way into another region, so it waits for the rest.
-    fewest = prospects.map(prospect => prospect.strangers.size).min() else break
-    for prospect in prospects {
-      if prospect.strangers.size > max(fewest, listed / 16) { continue }
-      for stranger in prospect.strangers { members.add(stranger) }
+// It passes over a hub that has too many neighbors to be enclosed, whose edges are slow to read.
+fn Gathering.list_new_members<Value: Copy + Owned>(
+  edit self,
+  network: Network<Value>,
+  is_pending: [Bool],
+  most_members: Int,
+) {
+  for node in @members.nodes[@listed..] {
+    if is_pending[node] and network.degree(node) <= edges_per_neighbor * most_members {
+      @strangers.push(network.sources[node].keys() + network.leaving[node].keys())
     }
   }
 
-  :in_vain(reads)
+  @listed = @members.nodes.size
+}
+
+// Drops the strangers that have become members, and counts the members that this encloses.
+fn Gathering.update_strangers(edit self) {
+  for edit own in @strangers {
+    @reads += own.size
+    own.retain(node => not @members.numbers.has(node))
+    if own.is_empty() { @enclosed += 1 }
+  }
+
+  @strangers.retain(own => not own.is_empty())
+}
+
+fn Gathering.is_region(self) -> Bool {
+  @enclosed >= least_interior + enclosed_per_open * @strangers.size
+}
+
+// A member with many strangers may be the way into another region, so it waits for the rest.
+fn Gathering.admit_strangers(edit self) {
+  fewest = @strangers.map(own => own.size).min() else return
+  few = max(fewest, @listed / members_per_stranger)
+  for own in @strangers {
+    if own.size > few { continue }
+    for stranger in own { @members.add(stranger) }
+  }
 }
 
 // The interior is the pending members whose neighbors are all members.

@@ -43,36 +43,69 @@ fn Schedule.next<Value: Copy + Owned>(edit self, network: Network<Value>) -> Ste
       is_region_of(region, network) and are_done(@is_pending, old @is_pending, region.interior)
   }
 
+  @queue_changed(network)
+  easiest = try @pop_easiest(network)
+  is_all_dense = easiest.work > @nodes_left * @nodes_left / dense_speedup
+  pending_count = @nodes_left - @kept_count
+  if (is_all_dense or @region_search.is_due(easiest))
+      and @region_search.near(easiest, network, @is_pending, pending_count) is some(region) {
+    @finish_region(region, easiest)
+    return :together(region)
+  }
+
+  if is_all_dense { return none }
+
+  @finish_node(easiest, network)
+  :alone(easiest.node)
+}
+
+fn Schedule.queue_changed<Value: Copy + Owned>(edit self, network: Network<Value>) {
   for node in @changed {
     if @is_pending[node] { @queue.push(network.candidate(node), is_easier) }
+  }
+}
+
+// Takes the pending node that has the least work off the queue.
+fn Schedule.pop_easiest<Value: Copy + Owned>(edit self, network: Network<Value>) -> Candidate? {
+  claim if result is some(easiest) {
+    easiest.node < @is_pending.size and @is_pending[easiest.node]
   }
 
   while @queue.pop(is_easier) is some(easiest) {
     decreases @queue.size
 
     // Queuing a node again leaves its stale entry behind.
-    if not @is_pending[easiest.node] or easiest != network.candidate(easiest.node) { continue }
-
-    is_all_dense = easiest.work > @nodes_left * @nodes_left / dense_speedup
-    pending_count = @nodes_left - @kept_count
-    if (is_all_dense or @region_search.is_due(easiest))
-        and @region_search.near(easiest, network, @is_pending, pending_count) is some(region) {
-      mark_done(edit @is_pending, region.interior)
-      @nodes_left -= region.interior.size
-      @changed = region.rim + [easiest.node]
-      return :together(region)
-    }
-
-    if is_all_dense { return none }
-
-    @is_pending[easiest.node] = false
-    @nodes_left -= 1
-    @changed = network.neighbors(easiest.node)
-    @region_search.count_work(easiest.work)
-    return :alone(easiest.node)
+    if @is_pending[easiest.node] and easiest == network.candidate(easiest.node) { return easiest }
   }
 
   none
+}
+
+fn Schedule.finish_node<Value: Copy + Owned>(
+  edit self,
+  easiest: Candidate,
+  network: Network<Value>,
+) {
+  proved require easiest.node < @is_pending.size and @is_pending[easiest.node]
+  claim are_done(@is_pending, old @is_pending, [easiest.node]) and @nodes_left < old @nodes_left
+
+  @is_pending[easiest.node] = false
+  @nodes_left -= 1
+  @changed = network.neighbors(easiest.node)
+  @region_search.count_work(easiest.work)
+}
+
+fn Schedule.finish_region(edit self, region: Region, easiest: Candidate) {
+  proved require every node in region.interior { node < @is_pending.size and @is_pending[node] }
+  claim are_done(@is_pending, old @is_pending, region.interior)
+  claim @nodes_left == old @nodes_left - region.interior.size
+
+  mark_done(edit @is_pending, region.interior)
+  @nodes_left -= region.interior.size
+
+  // The search began at the easiest node, but it may be neither in the interior nor on the rim. It
+  // has left the queue, so it has to go back in case it's still pending.
+  @changed = region.rim + [easiest.node]
 }
 
 fn mark_done(edit is_pending: [Bool], nodes: [Size]) {
