@@ -36,24 +36,24 @@ fn without_needless_edges<Node: Key + Copy + Owned, A: Arithmetic>(
   index = index_of(summary)
   var is_kept = List.filled(summary.edges.size, true)
 
-  // An edge is spare if it's needless in the usual summary.
-  var is_spare = List.filled(summary.edges.size, false)
-  is_spare.parallel_each((place, edit spare) => {
-    spare = is_needless(place, index, is_kept, arithmetic)
+  // Only an edge that was needless in the usual summary may go.
+  var was_needless = List.filled(summary.edges.size, false)
+  was_needless.parallel_each((place, edit needless) => {
+    needless = is_needless(place, index, is_kept, arithmetic)
   })
 
-  prove every place in 0..is_spare.size {
-    is_spare[place] == is_needless_at(index.edges, is_kept, place, arithmetic)
+  prove every place in 0..was_needless.size {
+    was_needless[place] == is_needless_at(index.edges, is_kept, place, arithmetic)
   }
 
   spec all = is_kept
 
   // Edges go one at a time, so that each leaves a detour behind.
-  lineup = detours_first(index, is_spare, arithmetic)
+  lineup = detours_first(index, was_needless, arithmetic)
   order = lineup.order
   for turn, place in reverse order {
-    invariant is_kept.size == is_spare.size
-    invariant every gone in 0..is_kept.size { is_kept[gone] or is_spare[gone] }
+    invariant is_kept.size == was_needless.size
+    invariant every gone in 0..is_kept.size { is_kept[gone] or was_needless[gone] }
     invariant every done in order[turn..] {
       not (is_kept[done] and is_needless_at(index.edges, is_kept, done, arithmetic))
     }
@@ -65,11 +65,11 @@ fn without_needless_edges<Node: Key + Copy + Owned, A: Arithmetic>(
       summary.nodes(),
     )
 
-    if not is_spare[place] { continue }
+    if not was_needless[place] { continue }
 
     // The detour that gave an edge its place in the order is still there, which saves a search.
     has_detour = lineup.stops[place] is some(stop)
-      and is_outdone_by_way_of(stop, place, index, is_kept, arithmetic)
+      and is_needless_by_way_of(stop, place, index, is_kept, arithmetic)
     if has_detour or is_needless(place, index, is_kept, arithmetic) {
       spec before = is_kept
       is_kept[place] = false
@@ -159,17 +159,19 @@ fn is_needless<A: Arithmetic>(
   seconds = index.entering[edge.to]
   if firsts.size < seconds.size {
     firsts.any((stop, first) => {
-      seconds.get(stop) is some(second) and outdoes(first, second, edge.label, is_kept, arithmetic)
+      seconds.get(stop) is some(second)
+        and makes_needless_if_kept(first, second, edge.label, is_kept, arithmetic)
     })
   } else {
     seconds.any((stop, second) => {
-      firsts.get(stop) is some(first) and outdoes(first, second, edge.label, is_kept, arithmetic)
+      firsts.get(stop) is some(first)
+        and makes_needless_if_kept(first, second, edge.label, is_kept, arithmetic)
     })
   }
 }
 
 // The same, but it only tries the detour by way of `stop`.
-fn is_outdone_by_way_of<A: Arithmetic>(
+fn is_needless_by_way_of<A: Arithmetic>(
   stop: Size,
   place: Size,
   index: EdgeIndex<A.Value>,
@@ -184,11 +186,11 @@ fn is_outdone_by_way_of<A: Arithmetic>(
   edge.from != edge.to
     and index.leaving[edge.from].get(stop) is some(first)
     and index.entering[edge.to].get(stop) is some(second)
-    and outdoes(first, second, edge.label, is_kept, arithmetic)
+    and makes_needless_if_kept(first, second, edge.label, is_kept, arithmetic)
 }
 
-// Whether both legs are kept, and going along them is at least as good as an edge with `label`.
-fn outdoes<A: Arithmetic>(
+// Whether both legs are kept, and the detour along them makes an edge with `label` needless.
+fn makes_needless_if_kept<A: Arithmetic>(
   first: Leg<A.Value>,
   second: Leg<A.Value>,
   label: A.Value,
@@ -197,5 +199,5 @@ fn outdoes<A: Arithmetic>(
 ) -> Bool {
   is_kept[first.place]
     and is_kept[second.place]
-    and arithmetic.is_detour_as_good(first.label, second.label, label)
+    and arithmetic.makes_needless(first.label, second.label, label)
 }

@@ -69,8 +69,9 @@ pub trait Arithmetic {
   // Whether values can grow so large that it pays `closure` to work out an order of elimination.
   internal has_huge_values(self) -> Bool uses nothing { false }
 
-  // Whether going along `first` and then `second` is at least as good as an edge with `label`.
-  internal is_detour_as_good(
+  // Whether a detour along `first` and then `second` makes an edge with `label` needless. That's
+  // when having the edge as an alternative leaves the detour's value as it is.
+  internal makes_needless(
     self,
     first: Self.Value,
     second: Self.Value,

@@ -74,7 +74,7 @@ pub Counted is Arithmetic {
   fn has_huge_values(self) -> Bool { true }
 
   // Only an infinite count is unchanged by more walks, so large ones needn't be multiplied to tell.
-  fn is_detour_as_good(self, first: Count, second: Count, label: Count) -> Bool {
+  fn makes_needless(self, first: Count, second: Count, label: Count) -> Bool {
     proof counts_have_one_form(@choose(@extend(first, second), label), @extend(first, second))
 
     if label.is_zero() { return true }

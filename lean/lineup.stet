@@ -13,28 +13,28 @@ type Lineup {
 }
   claim is_listing(@order, @is_waiting)
 
-// Lists each edge's place. Those that aren't spare come first, and as far as possible, each of the
-// others comes after both edges of a detour that's as good. If they're then left out from last to
-// first, none has to stay just because its detours went before it.
+// Lists each edge's place. Those that weren't needless come first, and as far as possible, each of
+// the others comes after both edges of a detour that makes it needless. If they're then left out
+// from last to first, none has to stay just because its detours went before it.
 fn detours_first<A: Arithmetic>(
   index: EdgeIndex<A.Value>,
-  is_spare: [Bool],
+  was_needless: [Bool],
   arithmetic: A,
 ) -> Lineup {
-  claim every place in 0..is_spare.size { result.order.has(place) }
-  claim every place in result.order { place < is_spare.size }
+  claim every place in 0..was_needless.size { result.order.has(place) }
+  claim every place in result.order { place < was_needless.size }
 
-  var lineup = Lineup.new(index, is_spare), turn = 0
-  for next in 0..is_spare.size {
-    invariant lineup.is_waiting.size == is_spare.size
+  var lineup = Lineup.new(index, was_needless), turn = 0
+  for next in 0..was_needless.size {
+    invariant lineup.is_waiting.size == was_needless.size
     invariant every place in 0..next { not lineup.is_waiting[place] }
 
     while turn < lineup.order.size {
-      invariant lineup.is_waiting.size == is_spare.size
+      invariant lineup.is_waiting.size == was_needless.size
       invariant every place in 0..next { not lineup.is_waiting[place] }
 
-      for (place, stop) in outdone_through(lineup.order[turn], lineup, index, arithmetic) {
-        invariant lineup.is_waiting.size == is_spare.size
+      for (place, stop) in made_needless_by(lineup.order[turn], lineup, index, arithmetic) {
+        invariant lineup.is_waiting.size == was_needless.size
         invariant every done in 0..next { not lineup.is_waiting[done] }
 
         lineup.enlist(place, index.edges[place], stop)
@@ -51,20 +51,20 @@ fn detours_first<A: Arithmetic>(
   lineup
 }
 
-fn Lineup.new<Value: Copy + Owned>(index: EdgeIndex<Value>, is_spare: [Bool]) -> Lineup {
-  claim result.is_waiting.size == is_spare.size
+fn Lineup.new<Value: Copy + Owned>(index: EdgeIndex<Value>, was_needless: [Bool]) -> Lineup {
+  claim result.is_waiting.size == was_needless.size
 
   var order = List<Size>(), waiting = Neighbors.new(index.leaving.size)
-  for place, spare in is_spare {
-    invariant is_listing(order, is_spare[..place])
+  for place, needless in was_needless {
+    invariant is_listing(order, was_needless[..place])
 
-    if spare { waiting.add(index.edges[place]) } else { order.push(place) }
+    if needless { waiting.add(index.edges[place]) } else { order.push(place) }
   }
 
   Lineup {
     order,
-    is_waiting: copy is_spare,
-    stops: List.filled(is_spare.size, none),
+    is_waiting: copy was_needless,
+    stops: List.filled(was_needless.size, none),
     waiting,
     usable: Neighbors.new(index.leaving.size),
   }
@@ -77,31 +77,31 @@ fn Lineup.enlist<Value>(edit self, place: Size, edge: Edge<Size, Value>, stop: S
   @waiting.remove(edge)
 }
 
-// Returns the waiting edges that are no better than a detour along `leg` and a usable edge, each
-// with that detour's third node.
-fn outdone_through<A: Arithmetic>(
+// Returns the waiting edges that a detour along `leg` and a usable edge makes needless, each with
+// that detour's third node.
+fn made_needless_by<A: Arithmetic>(
   leg: Size,
   lineup: Lineup,
   index: EdgeIndex<A.Value>,
   arithmetic: A,
 ) -> List<(Size, Size)> {
   Edge { from, to, label } = index.edges[leg]
-  var outdone = List<(Size, Size)>()
+  var needless = List<(Size, Size)>()
   for end in lineup.waiting.leaving[from].shared_with(lineup.usable.leaving[to]) {
     direct = index.leaving[from][end]
-    if arithmetic.is_detour_as_good(label, index.leaving[to][end].label, direct.label) {
-      outdone.push((direct.place, to))
+    if arithmetic.makes_needless(label, index.leaving[to][end].label, direct.label) {
+      needless.push((direct.place, to))
     }
   }
 
   for start in lineup.waiting.entering[to].shared_with(lineup.usable.entering[from]) {
     direct = index.entering[to][start]
-    if arithmetic.is_detour_as_good(index.entering[from][start].label, label, direct.label) {
-      outdone.push((direct.place, from))
+    if arithmetic.makes_needless(index.entering[from][start].label, label, direct.label) {
+      needless.push((direct.place, from))
     }
   }
 
-  outdone
+  needless
 }
 
 // A set of edges, as the far ends of those at each node. It leaves out loops, as the index does.

@@ -15,14 +15,14 @@ spec fn is_detour<Node: Equal, Label>(
     and first.to != edge.to
 }
 
-spec fn is_good_detour<Node: Equal, A: Arithmetic>(
+spec fn detour_makes_needless<Node: Equal, A: Arithmetic>(
   first: Edge<Node, A.Value>,
   second: Edge<Node, A.Value>,
   edge: Edge<Node, A.Value>,
   arithmetic: A,
 ) -> Bool {
   is_detour(first, second, edge)
-    and arithmetic.is_detour_as_good(first.label, second.label, edge.label)
+    and arithmetic.makes_needless(first.label, second.label, edge.label)
 }
 
 spec fn is_needless_among<Node: Equal, A: Arithmetic>(
@@ -35,7 +35,7 @@ spec fn is_needless_among<Node: Equal, A: Arithmetic>(
   }
 
   any first in edges {
-    any second in edges { is_good_detour(first, second, edge, arithmetic) }
+    any second in edges { detour_makes_needless(first, second, edge, arithmetic) }
   }
 }
 
@@ -73,7 +73,7 @@ spec fn is_needless_at<Node: Equal, A: Arithmetic>(
     any second in 0..edges.size {
       is_kept_at(is_kept, first)
         and is_kept_at(is_kept, second)
-        and is_good_detour(edges[first], edges[second], edge, arithmetic)
+        and detour_makes_needless(edges[first], edges[second], edge, arithmetic)
     }
   }
 }
