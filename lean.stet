@@ -99,45 +99,6 @@ fn kept_items<Item: Copy + Owned>(items: [Item], is_kept: [Bool]) -> List<Item> 
   kept
 }
 
-// A summary's edges, with their nodes numbered. For each node, `leaving` and `entering` give the
-// edge to or from each other node. They leave out loops, which no detour takes.
-type EdgeIndex<Value: Copy + Owned> {
-  edges: List<Edge<Size, Value>>,
-  leaving: List<Map<Size, Leg<Value>>>,
-  entering: List<Map<Size, Leg<Value>>>,
-}
-  claim finds_edges(@leaving, @entering, @edges)
-
-// Having the label here keeps a node's side by side in memory, which makes a search five times as
-// fast.
-data Leg<Value> { place: Size, label: Value }
-
-fn index_of<Node: Key + Copy + Owned, Value: Copy + Owned>(
-  summary: Graph<Node, Value>,
-) -> EdgeIndex<Value> {
-  proved require has_no_parallels(summary.edges)
-  claim is_renumbering(result.edges, summary)
-
-  edges = summary.edges.map(edge => Edge<Size, Value> {
-    from: summary.numbering.numbers[edge.from],
-    to: summary.numbering.numbers[edge.to],
-    label: edge.label,
-  })
-
-  var leaving = List.filled(summary.nodes().size, Map<Size, Leg<Value>>()), entering = copy leaving
-  prove has_no_parallels(edges)
-  for place, edge in edges {
-    invariant leaving.size == summary.nodes().size and entering.size == leaving.size
-    invariant finds_edges(leaving, entering, edges[..place])
-
-    if edge.from == edge.to { continue }
-    leaving[edge.from][edge.to] = Leg { place, label: edge.label }
-    entering[edge.to][edge.from] = Leg { place, label: edge.label }
-  }
-
-  EdgeIndex { edges, leaving, entering }
-}
-
 // Whether an edge is needless, if a detour can only take edges that are kept.
 fn is_needless<A: Arithmetic>(
   place: Size,

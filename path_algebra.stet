@@ -24,7 +24,7 @@ import ./theory/values { removal_keeps_totals }
 part graph, laws
 part closure, closure/elimination
 part summary, summary/network, summary/regions, summary/schedule, summary/region_search
-part lean, lean/lineup
+part lean, lean/edges, lean/lineup
 part routes, routes/ends, routes/walks, routes/causes, routes/checks
 part routes/best, routes/best_values, routes/comparing, routes/loops, routes/ties
 part arithmetics/cheapest, arithmetics/widest, arithmetics/likeliest

@@ -2,14 +2,18 @@
 
 part of path_algebra
 
-// An edge waits until it's put in the `order`, and is usable in detours once its turn there has
-// come. For each edge, `stops` has the third node of the detour that put it there, if one did.
-type Lineup {
+// `order` has each edge's place. For each place, `stops` has the third node of the detour that put
+// the edge where it is in the order, if one did.
+data Lineup { order: List<Size>, stops: List<Size?> }
+
+// A lineup that's being made. An edge waits until it's put in the `order`, and is usable in detours
+// once its turn there has come.
+type Draft {
   order: List<Size>,
   is_waiting: List<Bool>,
   stops: List<Size?>,
-  waiting: Neighbors,
-  usable: Neighbors,
+  waiting: EdgeSet,
+  usable: EdgeSet,
 }
   claim is_listing(@order, @is_waiting)
 
@@ -24,53 +28,53 @@ fn detours_first<A: Arithmetic>(
   claim every place in 0..was_needless.size { result.order.has(place) }
   claim every place in result.order { place < was_needless.size }
 
-  var lineup = Lineup.new(index, was_needless), turn = 0
+  var draft = Draft.new(index, was_needless), turn = 0
   for next in 0..was_needless.size {
-    invariant lineup.is_waiting.size == was_needless.size
-    invariant every place in 0..next { not lineup.is_waiting[place] }
+    invariant draft.is_waiting.size == was_needless.size
+    invariant every place in 0..next { not draft.is_waiting[place] }
 
-    while turn < lineup.order.size {
-      invariant lineup.is_waiting.size == was_needless.size
-      invariant every place in 0..next { not lineup.is_waiting[place] }
+    while turn < draft.order.size {
+      invariant draft.is_waiting.size == was_needless.size
+      invariant every place in 0..next { not draft.is_waiting[place] }
 
-      for (place, stop) in made_needless_by(lineup.order[turn], lineup, index, arithmetic) {
-        invariant lineup.is_waiting.size == was_needless.size
-        invariant every done in 0..next { not lineup.is_waiting[done] }
+      for (place, stop) in made_needless_by(draft.order[turn], draft, index, arithmetic) {
+        invariant draft.is_waiting.size == was_needless.size
+        invariant every done in 0..next { not draft.is_waiting[done] }
 
-        lineup.enlist(place, index.edges[place], stop)
+        draft.enlist(place, index.edges[place], stop)
       }
 
-      lineup.usable.add(index.edges[lineup.order[turn]])
+      draft.usable.add(index.edges[draft.order[turn]])
       turn += 1
     }
 
     // Any edges that still wait are only needless by way of each other, so one has to go first.
-    if lineup.is_waiting[next] { lineup.enlist(next, index.edges[next], none) }
+    if draft.is_waiting[next] { draft.enlist(next, index.edges[next], none) }
   }
 
-  lineup
+  Lineup { order: take draft.order, stops: take draft.stops }
 }
 
-fn Lineup.new<Value: Copy + Owned>(index: EdgeIndex<Value>, was_needless: [Bool]) -> Lineup {
+fn Draft.new<Value: Copy + Owned>(index: EdgeIndex<Value>, was_needless: [Bool]) -> Draft {
   claim result.is_waiting.size == was_needless.size
 
-  var order = List<Size>(), waiting = Neighbors.new(index.leaving.size)
+  var order = List<Size>(), waiting = EdgeSet.new(index.leaving.size)
   for place, needless in was_needless {
     invariant is_listing(order, was_needless[..place])
 
     if needless { waiting.add(index.edges[place]) } else { order.push(place) }
   }
 
-  Lineup {
+  Draft {
     order,
     is_waiting: copy was_needless,
     stops: List.filled(was_needless.size, none),
     waiting,
-    usable: Neighbors.new(index.leaving.size),
+    usable: EdgeSet.new(index.leaving.size),
   }
 }
 
-fn Lineup.enlist<Value>(edit self, place: Size, edge: Edge<Size, Value>, stop: Size?) {
+fn Draft.enlist<Value>(edit self, place: Size, edge: Edge<Size, Value>, stop: Size?) {
   @is_waiting[place] = false
   @order.push(place)
   @stops[place] = stop
@@ -81,20 +85,20 @@ fn Lineup.enlist<Value>(edit self, place: Size, edge: Edge<Size, Value>, stop: S
 // that detour's third node.
 fn made_needless_by<A: Arithmetic>(
   leg: Size,
-  lineup: Lineup,
+  draft: Draft,
   index: EdgeIndex<A.Value>,
   arithmetic: A,
 ) -> List<(Size, Size)> {
   Edge { from, to, label } = index.edges[leg]
   var needless = List<(Size, Size)>()
-  for end in lineup.waiting.leaving[from].shared_with(lineup.usable.leaving[to]) {
+  for end in draft.waiting.leaving[from].shared_with(draft.usable.leaving[to]) {
     direct = index.leaving[from][end]
     if arithmetic.makes_needless(label, index.leaving[to][end].label, direct.label) {
       needless.push((direct.place, to))
     }
   }
 
-  for start in lineup.waiting.entering[to].shared_with(lineup.usable.entering[from]) {
+  for start in draft.waiting.entering[to].shared_with(draft.usable.entering[from]) {
     direct = index.entering[to][start]
     if arithmetic.makes_needless(index.entering[from][start].label, label, direct.label) {
       needless.push((direct.place, from))
@@ -102,23 +106,4 @@ fn made_needless_by<A: Arithmetic>(
   }
 
   needless
-}
-
-// A set of edges, as the far ends of those at each node. It leaves out loops, as the index does.
-data Neighbors { leaving: List<NodeSet>, entering: List<NodeSet> }
-
-fn Neighbors.new(node_count: Size) -> Neighbors {
-  empty = List.filled(node_count, NodeSet.new())
-  Neighbors { leaving: empty, entering: empty }
-}
-
-fn Neighbors.add<Value>(edit self, edge: Edge<Size, Value>) {
-  if edge.from == edge.to { return }
-  @leaving[edge.from].add(edge.to)
-  @entering[edge.to].add(edge.from)
-}
-
-fn Neighbors.remove<Value>(edit self, edge: Edge<Size, Value>) {
-  @leaving[edge.from].remove(edge.to)
-  @entering[edge.to].remove(edge.from)
 }
