@@ -1,7 +1,7 @@
 import path_algebra { Cheapest, Cost, Graph, closure, closure_in_order, summarize }
 import sim
 import tasks
-import ./samples { Link, graph_of, node_count }
+import ./support/samples { Link, graph_of, node_count }
 
 // The least cost of the walks that have at most `steps` edges, by the node that they end at.
 fn least_costs(start: Int, links: [Link<Int>], steps: Int) -> Map<Int, i128> {

@@ -1,6 +1,7 @@
 import path_algebra { Arithmetic, BadOrder, Capacity, Cheapest, Cost, Count, Counted, Graph }
 import path_algebra { Widest, closure, closure_in_order }
-import ./samples { Letter, Link, Spelling, Words, graph_of, large_graph, one_word, shuffled_nodes }
+import ./support/arithmetics { Spelling, Words }
+import ./support/samples { Letter, Link, graph_of, large_graph, one_word, shuffled_nodes }
 
 const longest = 3
 

@@ -1,6 +1,6 @@
 import big { Nat }
 import path_algebra { Count, Counted, Graph, closure }
-import ./samples { Link, Node, graph_of, node_count, reached_from }
+import ./support/samples { Link, Node, graph_of, node_count, reached_from }
 
 // Whether an edge that closes a loop can be reached from `from`, and leads on to `to`.
 fn has_loop_between(from: Int, to: Int, links: [Link<u64>]) -> Bool {

@@ -1,5 +1,5 @@
 import path_algebra { Capacity, Edge, Graph, NegativeCapacity }
-import ./samples { Link, Node, node_count }
+import ./support/samples { Link, Node, node_count }
 
 test "nodes are kept once each, in the order that they were first mentioned" {
   var graph = Graph<Text, Int>.new()

@@ -2,9 +2,10 @@
 // more of it, and then no route has the pair's value.
 import path_algebra { Arithmetic, BestRoute, Cheapest, Cost, Graph, Unroutable, best_route }
 import path_algebra { best_summary_route, check_laws, closure, summarize }
-import ./own_routes { FreeLoopsHelp, Fullest, Longest }
-import ./samples { Link, graph_of }
-import ./walk_model { Question, found, graph_from, label_between, short_walks, value_of }
+import ./support/arithmetics { FreeLoopsHelp, Fullest, Longest }
+import ./support/samples { Link, graph_of }
+import ./support/shorthand { found, graph_from }
+import ./support/walk_model { Question, label_between, short_walks, value_of }
 
 // The highest peak that a walk can take in. A loop with any height counts as 999.
 data Highest {}

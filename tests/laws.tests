@@ -1,5 +1,6 @@
 import path_algebra { Arithmetic, Capacity, Chance, Cheapest, Cost, Count, Counted, Law, Likeliest }
 import path_algebra { Graph, Reachable, Violation, Widest, check_laws, check_laws_by, closure }
+import ./support/arithmetics { FreeLoopsHelp }
 
 type Width = Int where it >= 0
 type Percent = Int where 0 <= it <= 100
@@ -60,22 +61,6 @@ test "a violation has a sample for each letter in its law" {
 
   violation = Violation<Int> { law: :choose_associates, samples: [1, 2, 3], left: 4, right: 5 }
   expect "{violation}".ends_with("fails for a = 1, b = 2, c = 3: the left is 4, and the right is 5")
-}
-
-// Cheapest costs, with the mistake of thinking that a free loop helps.
-data FreeLoopsHelp {}
-
-FreeLoopsHelp is Arithmetic {
-  Value = Cost
-
-  fn no_path(self) -> Cost { :unreachable }
-  fn empty_path(self) -> Cost { Cost.of(0) }
-  fn extend(self, first: Cost, second: Cost) -> Cost { Cheapest {}.extend(first, second) }
-  fn choose(self, one: Cost, other: Cost) -> Cost { Cheapest {}.choose(one, other) }
-
-  fn repeat(self, lap: Cost) -> Cost {
-    if lap == Cost.of(0) { :unbounded } else { Cheapest {}.repeat(lap) }
-  }
 }
 
 // The owner has settled that the checker gains no law for this.

@@ -2,9 +2,9 @@ import path_algebra { Arithmetic, Capacity, Chance, Cheapest, Cost, Count, Count
 import path_algebra { Likeliest, Reachable, UnknownNode, Widest, closure, summarize }
 import path_algebra { summarize_lean }
 import random
-import ./own_routes { FirstWord, FreeLoopsHelp, Longest, spellings }
-import ./samples { Letter, Link, Node, Spelling, graph_of, large_graph, one_word }
-import ./walk_model { graph_from }
+import ./support/arithmetics { FirstWord, FreeLoopsHelp, Longest, Spelling, spellings }
+import ./support/samples { Letter, Link, Node, graph_of, large_graph, one_word }
+import ./support/shorthand { graph_from }
 
 // The edges of the lean summary whose boundary is every node but x.
 fn lean_edges<A: Arithmetic>(

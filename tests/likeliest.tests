@@ -1,7 +1,7 @@
 import path_algebra { Chance, Graph, Likeliest, NotAProbability, Table, closure, closure_in_order }
 import path_algebra { summarize }
 import random
-import ./samples { Link, Node, graph_of, shuffled_nodes }
+import ./support/samples { Link, Node, graph_of, shuffled_nodes }
 
 type Percent = Int where 0 <= it <= 100
 

@@ -1,25 +1,11 @@
 // Routes for arithmetics that the package doesn't know.
 import path_algebra { Arithmetic, Cheapest, Cost, Count, Counted, Graph, best_route, check_laws }
 import path_algebra { Unroutable, best_summary_route, closure }
-import ./samples { Link, Spelling, graph_of, one_word }
-import ./walk_model { Question, expect_best_routes, expect_summary_routes, expect_walk, found }
-import ./walk_model { graph_from, value_of }
-
-// The longest path, for a plan of work that has no loops.
-pub data Longest {}
-
-pub Longest is Arithmetic {
-  Value = Int?
-
-  fn no_path(self) -> Int? { none }
-  fn empty_path(self) -> Int? { 0 }
-  fn extend(self, first: Int?, second: Int?) -> Int? { (try first) + (try second) }
-
-  fn choose(self, one: Int?, other: Int?) -> Int? {
-    if (one, other) is (some(a), some(b)) { max(a, b) } else { one else other }
-  }
-
-  fn repeat(self, _lap: Int?) -> Int? { 0 }
+import ./support/arithmetics { FirstWord, FreeLoopsHelp, Fullest, Longest, Spelling, spellings }
+import ./support/samples { Link, graph_of, one_word }
+import ./support/shorthand { found, graph_from }
+import ./support/walk_model {
+  Question, expect_best_routes, expect_summary_routes, expect_walk, value_of,
 }
 
 fn house() -> Graph<Text, Int?> {
@@ -114,22 +100,6 @@ test "capped tolls have the first of their best routes" (links: List<Link<Toll>>
   expect_best_routes(graph_of(links.first_items(24)).map(toll => Int(toll)), arithmetic)
 }
 
-// The most water that a walk can gather, in a tank that holds 5. Two walks may both fill it,
-// although one that takes the poorer half of each doesn't.
-pub data Fullest {}
-
-pub Fullest is Arithmetic {
-  Value = Int?
-
-  fn no_path(self) -> Int? { none }
-  fn empty_path(self) -> Int? { 0 }
-  fn extend(self, first: Int?, second: Int?) -> Int? { min((try first) + (try second), 5) }
-  fn choose(self, one: Int?, other: Int?) -> Int? { Longest {}.choose(one, other) }
-  fn repeat(self, lap: Int?) -> Int? {
-    if (lap else 0) > 0 { 5 } else { 0 }
-  }
-}
-
 test "edges that are each on a best route needn't make one" {
   graph = graph_from<Int?>([("a", "b", 1), ("a", "b", 4), ("b", "c", 1), ("b", "c", 4)])
   expect best_route(graph, Fullest {}, "a", "c") == found<Int?>([0, 3], 5)
@@ -139,27 +109,6 @@ test "a full tank has the first of its best routes" (links: List<Link<Toll>>) {
   downhill = links.filter(link => link.from < link.to).first_items(24)
   expect_best_routes(graph_of(downhill).map(amount => some(Int(amount))), Fullest {})
 }
-
-// The shortest word that a walk spells, and then the first in the alphabet. `extend` doesn't
-// commute.
-pub data FirstWord {}
-
-pub FirstWord is Arithmetic {
-  Value = Text?
-
-  fn no_path(self) -> Text? { none }
-  fn empty_path(self) -> Text? { "" }
-  fn extend(self, first: Text?, second: Text?) -> Text? { "{try first}{try second}" }
-
-  fn choose(self, one: Text?, other: Text?) -> Text? {
-    (some(a), some(b)) = (one, other) else return one else other
-    if (a.size, a) < (b.size, b) { a } else { b }
-  }
-
-  fn repeat(self, _lap: Text?) -> Text? { "" }
-}
-
-pub const spellings: List<Text?> = [none, "", "a", "b", "ab", "ba"]
 
 test "a route's edges are joined in order" (links: List<Link<Toll>>) {
   graph = graph_of(links.first_items(24)).map(at => spellings[at])
@@ -217,22 +166,6 @@ test "an improvement that's lost to rounding doesn't lose the nodes beyond it" {
   ])
 
   expect best_route(graph, Rounded {}, "a", "d") == found([0, 4, 5], 2e30)
-}
-
-// The cheapest, but any loop of cost 0 is called unbounded. That obeys the laws.
-pub data FreeLoopsHelp {}
-
-pub FreeLoopsHelp is Arithmetic {
-  Value = Cost
-
-  fn no_path(self) -> Cost { :unreachable }
-  fn empty_path(self) -> Cost { Cost.of(0) }
-  fn extend(self, first: Cost, second: Cost) -> Cost { Cheapest {}.extend(first, second) }
-  fn choose(self, one: Cost, other: Cost) -> Cost { Cheapest {}.choose(one, other) }
-
-  fn repeat(self, lap: Cost) -> Cost {
-    if lap == Cost.of(0) { :unbounded } else { Cheapest {}.repeat(lap) }
-  }
 }
 
 test "a loop that only helps by the arithmetic's repeat is refused too" {

@@ -1,5 +1,5 @@
 import path_algebra { Graph, Reachable, closure }
-import ./samples { Link, graph_of, node_count, reached_from }
+import ./support/samples { Link, graph_of, node_count, reached_from }
 
 test "an empty graph has an empty table" {
   expect closure(Graph<Text, Bool>.new(), Reachable {}).nodes().is_empty()

@@ -1,10 +1,9 @@
 import path_algebra { Capacity, Chance, Cheapest, Cost, Graph, Likeliest, Loop, Reachable, Widest }
 import path_algebra { best_route, closure }
 import random
-import ./samples { Link, graph_of, large_graph, node_count }
-import ./walk_model {
-  Question, expect_best_routes, expect_cause, expect_walk, found, graph_from, value_of,
-}
+import ./support/samples { Link, graph_of, large_graph, node_count }
+import ./support/shorthand { found, graph_from }
+import ./support/walk_model { Question, expect_best_routes, expect_cause, expect_walk, value_of }
 
 test "the cheapest route has the fewest edges, and then the earliest" {
   graph = graph_from([

@@ -1,8 +1,8 @@
 import path_algebra { Arithmetic, Capacity, Cheapest, Cost, Count, Counted, Edge, Graph }
 import path_algebra { UnknownNode, Widest, closure, summarize }
 import random
-import ./samples { Letter, Link, Node, Spelling, Words, graph_of, large_graph, node_count }
-import ./samples { one_word }
+import ./support/arithmetics { Spelling, Words }
+import ./support/samples { Letter, Link, Node, graph_of, large_graph, node_count, one_word }
 
 fn expect_same_between<A: Arithmetic>(
   boundary: [Int],

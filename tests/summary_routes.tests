@@ -1,8 +1,9 @@
 import path_algebra { BadNode, Capacity, Cheapest, Cost, Count, Graph, Loop, Reachable, Widest }
 import path_algebra { best_route, best_summary_route, closure, list_summary_walks, summarize }
 import path_algebra { summarize_lean }
-import ./samples { Link, Node, graph_of }
-import ./walk_model { expect_summary_routes, found, graph_from }
+import ./support/samples { Link, Node, graph_of }
+import ./support/shorthand { found, graph_from }
+import ./support/walk_model { expect_summary_routes }
 
 const boundary: List<Text> = ["a", "b", "c"]
 

@@ -3,8 +3,9 @@ import path_algebra { Count, Counted, Graph, Listing, Loop, Route, Walks, closur
 import path_algebra { list_summary_walks, summarize }
 import sim
 import tasks
-import ./samples { Link, Node, graph_of, node_count }
-import ./walk_model { Question, expect_cause, graph_from, label_between, simple_walks, value_of }
+import ./support/samples { Link, Node, graph_of, node_count }
+import ./support/shorthand { graph_from }
+import ./support/walk_model { Question, expect_cause, label_between, simple_walks, value_of }
 
 fn listing(walks: [(List<Size>, u64)], has_more: Bool) -> Walks {
   routes = walks.map(((edges, worth)) => Route { edges, value: Count.of(worth) })

@@ -1,5 +1,5 @@
 import path_algebra { Capacity, Graph, NegativeCapacity, Widest, closure }
-import ./samples { Link, graph_of, node_count, reached_from }
+import ./support/samples { Link, graph_of, node_count, reached_from }
 
 type Width = Int where it >= 0
 

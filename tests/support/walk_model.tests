@@ -1,13 +1,7 @@
 // A slow reading of the rules for routes, which tries every walk. It shares no code with the
 // search.
-import path_algebra { Arithmetic, BestRoute, Cause, Graph, Route, best_route, closure }
+import path_algebra { Arithmetic, BestRoute, Cause, Graph, best_route, closure }
 import path_algebra { best_summary_route, summarize }
-
-pub fn graph_from<Label: Copy + Owned>(edges: [(Str, Str, Label)]) -> Graph<Text, Label> {
-  var graph = Graph<Text, Label>.new()
-  for (from, to, label) in edges { graph.add_edge(from, to, label) }
-  graph
-}
 
 // The walks that a value stands for. There's a boundary if it's the label of a summary's edge.
 pub data Question { from: Int, to: Int, boundary: List<Int>? = none }
@@ -192,8 +186,4 @@ pub fn expect_summary_routes<A: Arithmetic>(
       expect_best(graph, arithmetic, Question { from, to, boundary: copy boundary }, label, answer)
     }
   }
-}
-
-pub fn found<Value: Owned>(take edges: List<Size>, take value: Value) -> BestRoute<Value> {
-  :found(Route { edges, value })
 }

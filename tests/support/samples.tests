@@ -1,6 +1,7 @@
 // Small generated graphs, for the other tests.
-import path_algebra { Arithmetic, Graph }
+import path_algebra { Graph }
 import random
+import ./arithmetics { Words }
 
 // With so few nodes, generated edges often form loops and run side by side.
 pub const node_count = 6
@@ -31,44 +32,6 @@ pub fn shuffled_nodes(seed: Int) -> List<Int> {
   var nodes = List.filled_by(node_count, node => node), rng = random.new(seed)
   rng.shuffle(edit nodes)
   nodes
-}
-
-// How many walks spell each word, for the words of up to `longest` letters. It forgets nothing
-// about a short walk, so it shows one that's lost, counted twice or put together in the wrong
-// order.
-pub data Spelling { longest: Int }
-pub type Words = Map<Text, Int>
-
-pub Spelling is Arithmetic {
-  Value = Words
-
-  fn no_path(self) -> Words { Map() }
-  fn empty_path(self) -> Words { Map.of_pairs([("", 1)]) }
-
-  fn extend(self, first: Words, second: Words) -> Words {
-    var words = Words()
-    for start, ways_in in first {
-      for end, ways_out in second {
-        if start.size + end.size > @longest { continue }
-        words.get_or_insert(start + end, 0) += ways_in * ways_out
-      }
-    }
-
-    words
-  }
-
-  fn choose(self, one: Words, other: Words) -> Words {
-    var words = one
-    for word, ways in other { words.get_or_insert(word, 0) += ways }
-    words
-  }
-
-  // Every edge has a letter, so more laps than this spell nothing that's short enough.
-  fn repeat(self, lap: Words) -> Words {
-    var words = @empty_path()
-    for _ in 0..@longest { words = @choose(@empty_path(), @extend(lap, words)) }
-    words
-  }
 }
 
 pub type Letter = a | b | c
