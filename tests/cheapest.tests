@@ -99,7 +99,8 @@ test "summaries are exact for a path of 2^64 edges, and can panic beyond that" {
   expect tasks.isolated(() => doubled(cost)) fails tasks.StopReport { .. }
 }
 
-// The owner has settled that 128 bits is enough.
+// A cost has 128 bits. A larger sum may panic in one order of elimination, although another order
+// never meets it.
 test "a path that's beyond 128 bits panics unless a cheaper one is found first" {
   var graph = Graph<Text, Cost>.new()
   graph.add_edge("start", "gate", Cost.finite(i128.max_value()))

@@ -63,7 +63,7 @@ test "a violation has a sample for each letter in its law" {
   expect "{violation}".ends_with("fails for a = 1, b = 2, c = 3: the left is 4, and the right is 5")
 }
 
-// The owner has settled that the checker gains no law for this.
+// The laws allow more than one `repeat`, so the checker doesn't report one that overrates a loop.
 test "a repeat can be lawful and still overrate a loop" {
   expect check_laws(FreeLoopsHelp {}, [-3, -1, 0, 1, 3].map(Cost.of)).is_empty()
 

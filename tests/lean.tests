@@ -126,7 +126,8 @@ test "an edge may stay if its detour went in a tie" {
     == ["st", "sb", "ba", "ab", "at"]
 }
 
-// A slow reading of the ticket's words, which tries every two edges.
+// An edge is needless if a detour of two edges, by way of a third node, is at least as good. A loop
+// is needless if repeating it is the same as staying put. This slow model tries every two edges.
 fn is_needless_among<A: Arithmetic>(
   edges: [Edge<Int, A.Value>],
   edge: Edge<Int, A.Value>,
