@@ -3,7 +3,7 @@
 import path_algebra { Arithmetic, Capacity, Chance, Cheapest, Cost, Count, Counted, Graph }
 import path_algebra { Likeliest, Reachable, Widest, closure, summarize, summarize_lean }
 import random
-import ../demo/itinerary { Itinerary, Trip }
+import ../../demo/itinerary { Itinerary, Trip }
 import ./timing { cpu_time, expect_done, patiently }
 
 const size = 200
