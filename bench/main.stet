@@ -2,29 +2,13 @@
 import path_algebra { Arithmetic, Capacity, Chance, Cheapest, Cost, Count, Counted, Graph }
 import path_algebra { Likeliest, Reachable, Widest, closure, summarize }
 import random
+import ../test/large/shapes { random_grid }
 
 // Each node has four edges to nodes that are picked at random, with labels from 1 to 100.
 fn tangle(size: Int) -> Graph<Int, Int> {
   var graph = Graph<Int, Int>.new(), rng = random.new(1)
   for from in 0..size {
     for _ in 0..4 { graph.add_edge(from, rng.below(size), 1 + rng.below(100)) }
-  }
-
-  graph
-}
-
-// Two-way streets on a square grid.
-fn grid(side: Int) -> Graph<Int, Int> {
-  var graph = Graph<Int, Int>.new(), rng = random.new(1)
-  for node in 0..side * side {
-    for (next, exists) in [
-      (node + 1, node % side < side - 1),
-      (node + side, node / side < side - 1),
-    ] {
-      if not exists { continue }
-      graph.add_edge(node, next, 1 + rng.below(100))
-      graph.add_edge(next, node, 1 + rng.below(100))
-    }
   }
 
   graph
@@ -56,6 +40,6 @@ fn main() {
   time_closure("likeliest", graph.map(label => Chance.of(F64(label) / 100.0)), Likeliest {})
   time_closure("counted", graph.map(_ => Count.of(1)), Counted {})
   time_closure("reachable", graph.map(_ => true), Reachable {})
-  time_summary("a grid", grid(300))
+  time_summary("a grid", random_grid(300))
   time_summary("a tangle", tangle(5000))
 }

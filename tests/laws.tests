@@ -1,6 +1,7 @@
 import path_algebra { Arithmetic, Capacity, Chance, Cheapest, Cost, Count, Counted, Law, Likeliest }
 import path_algebra { Graph, Reachable, Violation, Widest, check_laws, check_laws_by, closure }
 import ./support/arithmetics { FreeLoopsHelp }
+import ./support/chances { are_near }
 
 type Width = Int where it >= 0
 type Percent = Int where 0 <= it <= 100
@@ -21,9 +22,7 @@ test "Counted is lawful" (numbers: [u64; 4]) {
 
 test "Likeliest is lawful, apart from rounding" (percents: [Percent; 4]) {
   chances = percents.map(percent => Chance.of(F64(percent) / 100.0))
-  is_lawful =
-    check_laws_by(Likeliest {}, chances, (a, b) => a == b or a.ln.is_near(b.ln, 1e-12)).is_empty()
-  expect is_lawful
+  expect check_laws_by(Likeliest {}, chances, are_near).is_empty()
 }
 
 test "an exact check notices rounding" {

@@ -3,6 +3,7 @@ import path_algebra { Likeliest, Reachable, UnknownNode, Widest, closure, summar
 import path_algebra { summarize_lean }
 import random
 import ./support/arithmetics { FirstWord, FreeLoopsHelp, Longest, Spelling, spellings }
+import ./support/chances { are_near }
 import ./support/samples { Letter, Link, Node, graph_of, large_graph, one_word }
 import ./support/shorthand { graph_from }
 
@@ -217,7 +218,7 @@ test "a lean summary keeps every value, and has nothing needless" (
   expect_exactly_lean(counts, Counted {}, boundary)
 
   chances = graph.map(level => Chance.of(F64(level) / 5.0))
-  expect_lean(chances, Likeliest {}, boundary, (a, b) => a == b or a.ln.is_near(b.ln, 1e-12))
+  expect_lean(chances, Likeliest {}, boundary, are_near)
 }
 
 test "so does one with a caller's own arithmetic" (links: List<Link<Level>>, interior: List<Node>) {

@@ -3,6 +3,7 @@
 import path_algebra { Arithmetic, Capacity, Chance, Cheapest, Cost, Count, Counted, Graph }
 import path_algebra { Likeliest, Reachable, Widest, closure, summarize }
 import random
+import ../../tests/support/chances { are_near }
 
 // This fills neither a whole number of batches nor a whole number of vectors.
 const size = 1003
@@ -69,7 +70,7 @@ fn main() {
   compare("reachable", looping.map(label => label > 50), Reachable {}, (a, b) => a == b)
 
   chances = looping.map(label => Chance.of(F64(label - 1) / 99.0))
-  compare("likeliest", chances, Likeliest {}, (a, b) => a == b or a.ln.is_near(b.ln, 1e-12))
+  compare("likeliest", chances, Likeliest {}, are_near)
 
   forward = tangle(has_loops: false)
   compare("negative", forward.map(label => Cost.of(label - 50)), Cheapest {}, (a, b) => a == b)

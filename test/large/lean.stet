@@ -4,36 +4,13 @@ import path_algebra { Arithmetic, Capacity, Chance, Cheapest, Cost, Count, Count
 import path_algebra { Likeliest, Reachable, Widest, closure, summarize, summarize_lean }
 import random
 import ../../demo/itinerary { Itinerary, Trip }
+import ../../tests/support/chances { are_near }
+import ./shapes { complete, random_grid }
 import ./timing { cpu_time, expect_done, patiently }
 
 const size = 200
 
-// An edge from each node to each other, added in a shuffled order. `label` is given its ends.
-fn complete(label: fn(Int, Int) -> Int) -> Graph<Int, Int> {
-  var pairs = List.filled_by(size * size, at => (at / size, at % size)), rng = random.new(1)
-  rng.shuffle(edit pairs)
-  var graph = Graph<Int, Int>.new()
-  for (from, to) in pairs {
-    if from != to { graph.add_edge(from, to, label(from, to)) }
-  }
-
-  graph
-}
-
-// Two-way streets between 2,500 corners, with labels from 1 to 100.
-fn streets() -> Graph<Int, Int> {
-  var graph = Graph<Int, Int>.new(), rng = random.new(1)
-  for node in 0..2500 {
-    for (next, exists) in [(node + 1, node % 50 < 49), (node + 50, node < 2450)] {
-      if not exists { continue }
-      graph.add_edge(node, next, 1 + rng.below(100))
-      graph.add_edge(next, node, 1 + rng.below(100))
-    }
-  }
-
-  graph
-}
-
+// Whether a corner is on the edge of a grid of 50 by 50.
 fn is_on_rim(corner: Int) -> Bool { corner % 50 is 0 | 49 or corner / 50 is 0 | 49 }
 
 data WrongSummary { job: Text }
@@ -82,14 +59,12 @@ fn check_each_arithmetic(name: Str, graph: Graph<Int, Int>, boundary: [Int]) {
   check_values("{name}, counted", counts, Counted {}, boundary, (a, b) => a == b)
 
   chances = graph.map(label => Chance.of(1.0 / F64(label + 1)))
-  check_values("{name}, likeliest", chances, Likeliest {}, boundary, (a, b) => {
-    a == b or a.ln.is_near(b.ln, 1e-12)
-  })
+  check_values("{name}, likeliest", chances, Likeliest {}, boundary, are_near)
 }
 
 // Only the edges between neighbors on the line are needed.
 fn check_line() {
-  costs = complete((from, to) => (from - to).abs()).map(Cost.of)
+  costs = complete(size, :shuffled, (from, to) => (from - to).abs()).map(Cost.of)
   edges = timed_lean("a line", costs, Cheapest {}, costs.nodes()).edges
   if edges.size != 398 or edges.any(edge => edge.label != Cost.of(1)) {
     fail WrongSummary { job: "a line" }
@@ -126,28 +101,17 @@ fn check_huge_counts() {
 
 // A caller's own arithmetic, whose values are lists. It prefers fewer roads, so every edge stays.
 fn check_trips() {
-  trips = complete((from, to) => (from - to).abs()).map(toll => Trip.along("road {toll}", toll))
+  trips = complete(size, :shuffled, (from, to) => (from - to).abs())
+    .map(toll => Trip.along("road {toll}", toll))
   lean = timed_lean("trips", trips, Itinerary {}, trips.nodes())
   if lean.edges.size != 39_800 { fail WrongSummary { job: "trips" } }
 }
 
 const many = 1000
 
-// Like `complete`, but with many nodes, whose edges are added in order.
-fn crowd(label: fn(Int, Int) -> Int) -> Graph<Int, Int> {
-  var graph = Graph<Int, Int>.new()
-  for from in 0..many {
-    for to in 0..many {
-      if from != to { graph.add_edge(from, to, label(from, to)) }
-    }
-  }
-
-  graph
-}
-
 // A table of costs works out as many sums as there are detours, so it's the measure of the work.
 fn check_crowds() {
-  line = crowd((from, to) => (from - to).abs()).map(Cost.of)
+  line = complete(many, :in_order, (from, to) => (from - to).abs()).map(Cost.of)
   var start = cpu_time()
   _ = closure(line, Cheapest {})
   limit = (cpu_time() - start) * 5
@@ -161,14 +125,14 @@ fn check_crowds() {
 
   // Each of these has its detours somewhere else: anywhere, nearby, in a tie, or nowhere at all.
   var rng = random.new(1)
-  check_crowd("random costs", crowd((_, _) => 1 + rng.below(1000)), limit)
+  check_crowd("random costs", complete(many, :in_order, (_, _) => 1 + rng.below(1000)), limit)
   check_crowd(
     "a shuffled line",
-    crowd((from, to) => (from * 37 % many - to * 37 % many).abs()),
+    complete(many, :in_order, (from, to) => (from * 37 % many - to * 37 % many).abs()),
     limit,
   )
-  check_crowd("many ties", crowd((_, _) => rng.below(3)), limit)
-  check_crowd("no detours", crowd((_, _) => 10 + rng.below(10)), limit * 2)
+  check_crowd("many ties", complete(many, :in_order, (_, _) => rng.below(3)), limit)
+  check_crowd("no detours", complete(many, :in_order, (_, _) => 10 + rng.below(10)), limit * 2)
 }
 
 fn check_crowd(job: Str, graph: Graph<Int, Int>, limit: Duration) {
@@ -191,15 +155,15 @@ fn main() {
   check_huge_counts()
   check_wheel()
 
-  grid = streets()
-  check_each_arithmetic("streets", grid, grid.nodes().filter(is_on_rim))
+  streets = random_grid(50)
+  check_each_arithmetic("streets", streets, streets.nodes().filter(is_on_rim))
 
   everyone = List.filled_by(size, node => node)
-  check_each_arithmetic("all free", complete((_, _) => 0), everyone)
-  check_each_arithmetic("all equal", complete((_, _) => 1), everyone)
+  check_each_arithmetic("all free", complete(size, :shuffled, (_, _) => 0), everyone)
+  check_each_arithmetic("all equal", complete(size, :shuffled, (_, _) => 1), everyone)
   check_each_arithmetic(
     "mixed",
-    complete((from, to) => (from * 7919 + to * to * 31) % 1000),
+    complete(size, :shuffled, (from, to) => (from * 7919 + to * to * 31) % 1000),
     everyone,
   )
 }

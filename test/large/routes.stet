@@ -4,27 +4,11 @@ import path_algebra { Arithmetic, BestRoute, Capacity, Chance, Cheapest, Cost, C
 import path_algebra { Likeliest, Reachable, Walks, Widest, best_route, best_summary_route }
 import path_algebra { list_summary_walks, list_walks }
 import random
+import ./shapes { grid }
 
 const side = 300
 const corner = side * side - 1
 const last = 999_999
-
-// Two-way streets. `label` is given each one's ends.
-fn grid(label: fn(Int, Int) -> Int) -> Graph<Int, Int> {
-  var graph = Graph<Int, Int>.new()
-  for node in 0..=corner {
-    for (next, exists) in [
-      (node + 1, node % side < side - 1),
-      (node + side, node + side <= corner),
-    ] {
-      if not exists { continue }
-      graph.add_edge(node, next, label(node, next))
-      graph.add_edge(next, node, label(next, node))
-    }
-  }
-
-  graph
-}
 
 // Where a node comes on a path that winds through the whole grid, and ends at `snake_end`.
 fn along_snake(node: Int) -> Int {
@@ -113,30 +97,36 @@ fn check_walks(job: Str, graph: Graph<Int, Int>, to: Int, expected: Str) {
 }
 
 fn check_grids() {
-  level = grid((_, _) => 1)
+  level = grid(side, (_, _) => 1)
   check_costs("a grid of ties", level, corner, "598 edges at 598")
   check_route("an open grid", level.map(_ => true), Reachable {}, corner, "598 edges at true")
   check_walks("a grid's loops", level, corner, "a loop of 2")
-  check_walks("a one-way grid", grid((from, to) => Int(from < to)), corner, "walks of [598, 598]")
+  check_walks(
+    "a one-way grid",
+    grid(side, (from, to) => Int(from < to)),
+    corner,
+    "walks of [598, 598]",
+  )
 
   // Heights make many costs negative, and add the same to every walk between a pair.
   climb = noise(snake_end) - noise(0)
-  winding = grid((from, to) => if is_on_snake(from, to) { 1 } else { 1000 + noise(from + to) })
+  winding =
+    grid(side, (from, to) => if is_on_snake(from, to) { 1 } else { 1000 + noise(from + to) })
   check_costs("a snake", winding, snake_end, "{corner} edges at {corner}")
-  hilly = grid((from, to) => {
+  hilly = grid(side, (from, to) => {
     noise(to) - noise(from) + if is_on_snake(from, to) { 1 } else { 1000 + noise(from + to) }
   })
 
   check_costs("a snake over hills", hilly, snake_end, "{corner} edges at {corner + climb}")
 
-  downhill = grid((from, to) => if is_on_snake(from, to) { -1 } else { 1000 })
+  downhill = grid(side, (from, to) => if is_on_snake(from, to) { -1 } else { 1000 })
   check_costs("a snake downhill", downhill, snake_end, "{corner} edges at {-corner}")
 
   var ring = winding
   ring.add_edge(snake_end + 1, 1, -corner + 1)
   check_costs("a snake that bites its tail", ring, snake_end, "a loop of {corner - 1}")
 
-  wide = grid((from, to) => if is_on_snake(from, to) { 2000 } else { 1 + noise(from + to) })
+  wide = grid(side, (from, to) => if is_on_snake(from, to) { 2000 } else { 1 + noise(from + to) })
   check_widths("a wide snake", wide, snake_end, "{corner} edges at 2000")
 }
 
