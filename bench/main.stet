@@ -2,7 +2,7 @@
 import path_algebra { Arithmetic, Capacity, Chance, Cheapest, Cost, Count, Counted, Graph }
 import path_algebra { Likeliest, Reachable, Widest, closure, summarize }
 import random
-import ../test/large/shapes { random_grid }
+import ../tests/large/shapes { random_grid }
 
 // Each node has four edges to nodes that are picked at random, with labels from 1 to 100.
 fn tangle(size: Int) -> Graph<Int, Int> {

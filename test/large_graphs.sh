@@ -1,3 +1,3 @@
 #!/bin/sh
 # Only an optimized build uses vector instructions and several cores, so this checks one's answers.
-exec sh test/large/run.sh graphs
+exec sh tests/large/run.sh graphs

@@ -1,3 +1,3 @@
 #!/bin/sh
 # Only an optimized build shows how much quicker a full table is than a sparse one.
-exec sh test/large/run.sh regions
+exec sh tests/large/run.sh regions

@@ -1,4 +1,4 @@
-// This isn't a .tests file, since the programs in test/large use it too.
+// This isn't a .tests file, since the programs in tests/large use it too.
 import path_algebra { Chance }
 
 // Whether two chances are the same but for rounding. The logarithm of an impossible one is

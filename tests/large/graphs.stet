@@ -3,7 +3,7 @@
 import path_algebra { Arithmetic, Capacity, Chance, Cheapest, Cost, Count, Counted, Graph }
 import path_algebra { Likeliest, Reachable, Widest, closure, summarize }
 import random
-import ../../tests/support/chances { are_near }
+import ../support/chances { are_near }
 
 // This fills neither a whole number of batches nor a whole number of vectors.
 const size = 1003

@@ -4,7 +4,7 @@ import path_algebra { Arithmetic, Capacity, Chance, Cheapest, Cost, Count, Count
 import path_algebra { Likeliest, Reachable, Widest, closure, summarize, summarize_lean }
 import random
 import ../../demo/itinerary { Itinerary, Trip }
-import ../../tests/support/chances { are_near }
+import ../support/chances { are_near }
 import ./shapes { complete, random_grid }
 import ./timing { cpu_time, expect_done, patiently }
 
